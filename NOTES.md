@@ -1,0 +1,16 @@
+# Notes
+
+## Open questions about the spec
+- **Which day is "the day of signing"?** Here it's the date of each approval. One that was good when it was given stays good after the signer leaves, and a later promotion doesn't mend one that wasn't. The other reading, one day for the whole contract, would void the first.
+- **May one person count toward two rules?** Here yes: each rule is a joint approval of its own. To demand two people, put both places in one rule.
+- **What if no rule covers a contract?** Here nobody has authority, so it's incomplete and no group is suggested.
+- **Whose department does a stand-in count for?** Here it's that of the person they stand in for. So two people from Sales meet "separate departments" if one of them signs for a manager in Finance.
+- **What is a contract worth if it renews until it's canceled?** Here more than any limit.
+
+## Rules that must always hold
+1. A contract is authorized only if the table covers it and every rule that applies has all of its places filled. If the signers can be arranged to do that, it is authorized.
+2. One person never fills two places in a joint approval, by their own hand, as a stand-in or through one.
+3. The requester never counts as an approver, by their own hand, as a stand-in or through one.
+4. An approval counts only for the authority that its signer had on the day they signed.
+5. A contract is never valued at less than it can cost with all of its renewals.
+6. Every suggested group really completes the approval. If anybody could complete it, a group is suggested.
