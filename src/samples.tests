@@ -1,0 +1,25 @@
+// Short ways to write the records that tests need.
+import time { Date }
+import ./names { Name }
+import ./staff { Person, Post, StandIn }
+
+// Every test takes place in January 2027.
+pub fn january(day: Int) -> Date { Date.of(2027, 1, day) else panic("January has that day") }
+
+pub fn post(
+  department: Name,
+  roles: List<Name> = [],
+  reports_to: Name? = none,
+  from: Int = 1,
+  until: Int? = none,
+) -> Post {
+  Post { from: january(from), until: until.map(day => january(day)), department, roles, reports_to }
+}
+
+pub fn stand_in(person: Name, from: Int = 1, until: Int = 31) -> StandIn {
+  StandIn { person, from: january(from), until: january(until) }
+}
+
+pub fn person(name: Name, posts: List<Post>, stands_in_for: List<StandIn> = []) -> (Name, Person) {
+  (name, Person { posts, stands_in_for })
+}
