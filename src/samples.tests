@@ -1,6 +1,9 @@
 // Short ways to write the records that tests need.
 import time { Date }
+import ./contract { Approval, Contract }
 import ./names { Name }
+import ./policy { Place, Rule, Scope, Way, Ways }
+import ./pricing { Costs, Money }
 import ./staff { Person, Post, StandIn }
 
 // Every test takes place in January 2027.
@@ -23,3 +26,18 @@ pub fn stand_in(person: Name, from: Int = 1, until: Int = 31) -> StandIn {
 pub fn person(name: Name, posts: List<Post>, stands_in_for: List<StandIn> = []) -> (Name, Person) {
   (name, Person { posts, stands_in_for })
 }
+
+// Rae's contract to buy goods for Sales. Each approval is a name and a day.
+pub fn purchase(price: Money, approvals: [(Str, Int)] = []) -> Contract {
+  Contract {
+    category: "goods",
+    department: "sales",
+    requester: "rae",
+    costs: Costs { first_term: price },
+    approvals: approvals.map(((signer, day)) => Approval { signer, day: january(day) }),
+  }
+}
+
+pub fn one(role: Name, from: Scope = :anywhere) -> Way { Way { all_of: [Place { role, from }] } }
+
+pub fn rule(name: Name, any_of: Ways) -> Rule { Rule { name, any_of } }

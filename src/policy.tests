@@ -1,0 +1,35 @@
+import ./samples { one, purchase, rule }
+
+fn general() -> Rule { rule("general", [one("director")]) }
+
+test "a band leaves out its lower end, and includes its upper end" {
+  band = Rule { ..general(), over: 100, up_to: 200 }
+  expect band.applies_to(purchase(0), :exactly(each(100.01, 200)))
+  expect not band.applies_to(purchase(0), each(:exactly(100), :exactly(200.01), :unlimited))
+}
+
+test "a rule with no band applies to every value" {
+  expect general().applies_to(purchase(0), each(:exactly(0), :unlimited))
+}
+
+test "a rule may be for some categories and some departments" {
+  narrow = Rule { ..general(), categories: ["software", "goods"], departments: ["sales"] }
+  expect narrow.applies_to(purchase(0), :unlimited)
+  expect not narrow.applies_to(Contract { ..purchase(0), category: "leases" }, :unlimited)
+  expect not narrow.applies_to(Contract { ..purchase(0), department: "legal" }, :unlimited)
+}
+
+test "a rule that needs nobody, or can never apply, can't be read" {
+  ways = `"any_of": [{"all_of": [{"role": "director", "from": {"department": "legal"}}]}]`
+  expect json.decode_strict<Rule>("\{\"name\": \"x\", {ways}}")
+    == rule("x", [one("director", :department("legal"))])
+
+  fields = each(
+    `"any_of": []`,
+    `"any_of": [{"all_of": []}]`,
+    `"any_of": [{"all_of": [{"role": "director", "count": 0}]}]`,
+    `"over": 5, "up_to": 5, "any_of": [{"all_of": [{"role": "director"}]}]`,
+  )
+
+  expect json.decode_strict<Rule>("\{\"name\": \"x\", {fields}}") fails json.Error { .. }
+}
