@@ -1,5 +1,6 @@
 // Short ways to write the records that tests need.
 import time { Date }
+import ./company { Company, Records }
 import ./contract { Approval, Contract }
 import ./names { Name }
 import ./policy { Place, Rule, Scope, Way, Ways }
@@ -41,3 +42,15 @@ pub fn purchase(price: Money, approvals: [(Str, Int)] = []) -> Contract {
 pub fn one(role: Name, from: Scope = :anywhere) -> Way { Way { all_of: [Place { role, from }] } }
 
 pub fn rule(name: Name, any_of: Ways) -> Rule { Rule { name, any_of } }
+
+// A company of these people and Rae, who holds no role and reports to nobody unless she's listed.
+pub fn company_of(people: [(Name, Person)], rules: List<Rule> = []) -> Company {
+  var everyone = Map.of_pairs(people)
+  if not everyone.has("rae") { everyone["rae"] = Person { posts: [post("sales")] } }
+  Company.new(Records {
+    departments: ["sales", "finance", "legal"],
+    categories: ["goods", "software"],
+    people: everyone,
+    rules,
+  })
+}
