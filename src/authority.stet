@@ -1,0 +1,129 @@
+// Works out which places each approval could fill, judged on the day that it was signed.
+import time { Date }
+import ./contract { Approval, Contract }
+import ./names { Name }
+import ./policy { Place, Scope, Way }
+import ./pricing { Value }
+import ./staff { Post, Staff, StandIn }
+
+// A contract, and all else that decides who has authority over it.
+pub data Case { staff: read Staff, contract: read Contract, value: Value }
+
+// An approval, put to use in one place of a joint approval.
+pub data Signature {
+  place: Size,  // an index into the Way's `all_of`
+  signer: Name,
+  day: Date,
+  holder: Name,      // whose authority is used: the signer's, or that of someone they stand in for
+  department: Name,  // the holder's, on that day
+}
+
+// Returns every use that could be made of these approvals, though they may clash with each other.
+pub fn Case.possible_signatures(self, way: Way, approvals: [Approval]) -> List<Signature> {
+  claim every signature in result { is_given(signature, approvals) }
+  claim every signature in result { is_entitled(self, way, signature) }
+
+  var signatures = List<Signature>()
+  for approval in approvals {
+    for holder in @holders_behind(approval) {
+      signatures.append(@signatures_for(way, approval, holder))
+    }
+  }
+
+  signatures
+}
+
+// Returns a signature for each place that suits the post that `holder` had on the approval's day.
+fn Case.signatures_for(self, way: Way, approval: Approval, holder: Name) -> List<Signature> {
+  claim every signature in result {
+    signature.signer == approval.signer
+      and signature.day == approval.day
+      and signature.holder == holder
+      and has_suitable_holder(self, way, signature)
+  }
+
+  Approval { signer, day } = approval
+  post = @staff.post_on(holder, day) else return []
+  var signatures = List<Signature>()
+  for index, place in way.all_of {
+    if post.roles.has(place.role) and @is_in_scope(place.from, holder, post, day) {
+      signatures.push(Signature { place: index, signer, day, holder, department: post.department })
+    }
+  }
+
+  signatures
+}
+
+// Returns the people whose authority an approval may use, with the signer first. A stand-in only
+// borrows a person's own roles, and not those that they in turn have borrowed.
+fn Case.holders_behind(self, approval: Approval) -> List<Name> {
+  claim every holder in result { may_act_for(self, approval.signer, holder, approval.day) }
+
+  signer = @staff.people.get(approval.signer) else return []
+  if approval.signer == @contract.requester { return [] }
+  if @staff.post_on(approval.signer, approval.day) is none { return [] }
+
+  var holders: List<Name> = [approval.signer]
+  for stand_in in signer.stands_in_for {
+    if stand_in.person != @contract.requester and @is_covered_by(stand_in, approval.day) {
+      holders.push(stand_in.person)
+    }
+  }
+
+  holders
+}
+
+fn Case.is_covered_by(self, stand_in: StandIn, day: Date) -> Bool {
+  if stand_in.up_to is some(limit) and @value.exceeds(limit) { return false }
+  stand_in.from <= day <= stand_in.until
+}
+
+fn Case.is_in_scope(self, scope: Scope, holder: Name, post: Post, day: Date) -> Bool {
+  match scope {
+    :anywhere => true
+    :department(department) => post.department == department
+    :contract_department => post.department == @contract.department
+    :requesters_manager => @staff.manager_on(@contract.requester, day) == holder
+    :above_requester => @staff.is_above(holder, @contract.requester, day)
+  }
+}
+
+pub spec fn is_given(signature: Signature, approvals: [Approval]) -> Bool {
+  any approval in approvals {
+    approval.signer == signature.signer and approval.day == signature.day
+  }
+}
+
+// On the day of signing, the signer could act for the holder, who had a post that suits the place.
+pub spec fn is_entitled(case: Case, way: Way, signature: Signature) -> Bool {
+  may_act_for(case, signature.signer, signature.holder, signature.day)
+    and has_suitable_holder(case, way, signature)
+}
+
+spec fn has_suitable_holder(case: Case, way: Way, signature: Signature) -> Bool {
+  place = way.all_of.get(signature.place) else return false
+  holder = case.staff.people.get(signature.holder) else return false
+  any post in holder.posts { suits(case, place, post, signature) }
+}
+
+spec fn may_act_for(case: Case, signer: Name, holder: Name, day: Date) -> Bool {
+  if signer == case.contract.requester or holder == case.contract.requester { return false }
+  person = case.staff.people.get(signer) else return false
+  if not (any post in person.posts { is_held_on(post, day) }) { return false }
+  signer == holder or any stand_in in person.stands_in_for {
+    stand_in.person == holder
+      and stand_in.from <= day <= stand_in.until
+      and (stand_in.up_to is not some(limit) or (case.value is :exactly(total) and total <= limit))
+  }
+}
+
+spec fn suits(case: Case, place: Place, post: Post, signature: Signature) -> Bool {
+  is_held_on(post, signature.day)
+    and post.roles.has(place.role)
+    and post.department == signature.department
+    and case.is_in_scope(place.from, signature.holder, post, signature.day)
+}
+
+spec fn is_held_on(post: Post, day: Date) -> Bool {
+  post.from <= day and (post.until is not some(last) or day <= last)
+}
