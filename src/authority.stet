@@ -18,6 +18,8 @@ pub data Signature {
   department: Name,  // the holder's, on that day
 }
 
+pub fn Signature.involves(self, person: Str) -> Bool { @signer == person or @holder == person }
+
 // Returns every use that could be made of these approvals, though they may clash with each other.
 pub fn Case.possible_signatures(self, way: Way, approvals: [Approval]) -> List<Signature> {
   claim every signature in result { is_given(signature, approvals) }

@@ -1,0 +1,82 @@
+import sim
+import ./names { Name }
+import ./policy { Headcount, Place }
+import ./samples { january }
+
+fn way_of(counts: [Headcount], separate_departments: Bool = false) -> Way {
+  Way { all_of: counts.map(count => Place { role: "any", count }), separate_departments }
+}
+
+fn signature(place: Size, signer: Name, holder: Name, department: Name = "sales") -> Signature {
+  Signature { place, signer, day: january(1), holder, department }
+}
+
+test "someone who suits two places goes where they're needed" {
+  candidates = [
+    signature(0, "ann", "ann"),
+    signature(1, "ann", "ann"),
+    signature(0, "bob", "bob"),
+    signature(1, "bob", "ann"),
+  ]
+
+  chosen = fit(way_of([1, 1]), candidates) else []
+  expect chosen.sorted_by(item => item.place) == [candidates[2], candidates[1]]
+}
+
+test "nobody fills two places, by their own hand, as a stand-in or through one" {
+  (first, second) = each(
+    (signature(0, "ann", "ann"), signature(1, "ann", "ann")),
+    (signature(0, "ann", "bob"), signature(1, "ann", "cy")),
+    (signature(0, "ann", "cy"), signature(1, "bob", "cy")),
+    (signature(0, "ann", "ann"), signature(1, "bob", "ann")),
+    (signature(0, "ann", "bob"), signature(1, "bob", "cy")),
+    (signature(0, "bob", "cy"), signature(1, "ann", "bob")),
+  )
+
+  expect fit(way_of([1, 1]), [first, second]) is none
+}
+
+test "departments have to differ only if the way says so" {
+  in_sales = [signature(0, "ann", "ann"), signature(0, "bob", "bob")]
+  expect fit(way_of([2]), in_sales) is not none
+  expect fit(way_of([2], true), in_sales) is none
+  expect fit(way_of([2], true), in_sales + [signature(0, "cy", "cy", "legal")]) is not none
+}
+
+test "a place for more people than exist is just unfilled" {
+  expect fit(way_of([Int.max_value(), Int.max_value()]), [signature(0, "ann", "ann")]) is none
+}
+
+fn random_signature(place_count: Size) -> Signature {
+  signer = Sim.below(6)
+  holder = if Sim.below(3) == 0 { Sim.below(6) } else { signer }
+  signature(Sim.below(place_count), "p{signer}", "p{holder}", "d{Sim.below(4)}")
+}
+
+fn fills_exactly(way: Way, chosen: [Signature]) -> Bool {
+  var people = List<Text>(), places = List<Int>(), wanted = List<Int>()
+  for item in chosen {
+    places.push(item.place)
+    people.push(item.signer)
+    if item.holder != item.signer { people.push(item.holder) }
+  }
+
+  for index, place in way.all_of { wanted.grow_by(place.count, index) }
+  department_count = Set.of(chosen.map(item => item.department)).size
+  places.sorted() == wanted
+    and Set.of(people).size == people.size
+    and (department_count == chosen.size or not way.separate_departments)
+}
+
+test "a fit is found whenever some subset of the candidates is one" (separate_departments: Bool) {
+  way = way_of(List.filled_by(1 + Sim.below(3), _ => 1 + Sim.below(2)), separate_departments)
+  candidates = List.filled_by(Sim.below(11), _ => random_signature(way.all_of.size))
+
+  var subsets: List<List<Signature>> = [[]]
+  for candidate in candidates { subsets += subsets.map(subset => subset + [candidate]) }
+
+  match fit(way, candidates) {
+    some(chosen) => expect fills_exactly(way, chosen)
+    none => expect not subsets.any(subset => fills_exactly(way, subset))
+  }
+}
