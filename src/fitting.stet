@@ -4,6 +4,7 @@
 // only one who suits another. So this searches, and goes back on a choice that leads nowhere.
 import ./authority { Signature }
 import ./policy { Way }
+import ./routing
 
 // Returns signatures that fill every place, if any choice of them can. It favors earlier ones.
 pub fn fit(way: Way, candidates: [Signature]) -> List<Signature>? {
@@ -52,7 +53,7 @@ fn fill(
 
   if needed.all(count => count == 0) { return [] }
 
-  while next_choice(needed, candidates) is some(index) {
+  while next_choice(needed, candidates, separate_departments) is some(index) {
     // If no fit has this signature, the later passes needn't try it again in another order.
     choice = candidates.remove(index)
     var still_needed = copy needed
@@ -64,9 +65,10 @@ fn fill(
   none
 }
 
-// Returns the index of the first candidate for the place with the fewest to spare, so that a dead
-// end shows early. Returns none if a place has too few.
-fn next_choice(needed: [Int], candidates: [Signature]) -> Size? {
+// Returns the index of a promising candidate for the place with the fewest to spare, so that a dead
+// end shows early. Returns none if the places can't all be filled.
+fn next_choice(needed: [Int], candidates: [Signature], separate_departments: Bool) -> Size? {
+  is_promising = try routing.promising(needed, candidates, separate_departments)
   var spare = needed.map(count => -count)
   for candidate in candidates { spare[candidate.place] += 1 }
 
@@ -75,9 +77,11 @@ fn next_choice(needed: [Int], candidates: [Signature]) -> Size? {
     if count > 0 and spare[place] <= spare[tightest else place] { tightest = place }
   }
 
-  place = try tightest
-  if spare[place] < 0 { return none }
-  candidates.find_where(candidate => candidate.place == place)
+  for index, candidate in candidates {
+    if candidate.place == tightest and is_promising[index] { return index }
+  }
+
+  panic("the flow passes through every open place")
 }
 
 fn clash(a: Signature, b: Signature, separate_departments: Bool) -> Bool {

@@ -47,6 +47,31 @@ test "a place for more people than exist is just unfilled" {
   expect fit(way_of([Int.max_value(), Int.max_value()]), [signature(0, "ann", "ann")]) is none
 }
 
+// Each signs for themselves, and they're spread evenly over the departments.
+fn crowd(place: Size, size: Size, departments: Headcount) -> List<Signature> {
+  List.filled_by(size, i => signature(place, "p{place}-{i}", "p{place}-{i}", "d{i % departments}"))
+}
+
+test "a crowd from too few departments is ruled out without trying its combinations" {
+  expect fit(way_of([9], true), crowd(0, 500, 8)) is none
+  expect fit(way_of([9], true), crowd(0, 500, 9)) is not none
+
+  // Two more departments don't help, when one stand-in is the only signer for both.
+  borrowed = [signature(0, "ann", "bob", "legal"), signature(0, "ann", "cy", "finance")]
+  expect fit(way_of([10], true), crowd(0, 500, 8) + borrowed) is none
+}
+
+test "a large quorum that's one signer short is ruled out too" {
+  board = crowd(0, 40, 1)
+  expect fit(way_of([41]), board + [signature(0, "p0-0", "ann")]) is none
+}
+
+test "a crowd is passed over when another place needs its department" {
+  outsider = signature(0, "ann", "ann", "legal")
+  chosen = fit(way_of([1, 1], true), crowd(0, 2000, 1) + crowd(1, 3000, 1) + [outsider]) else []
+  expect chosen.has(outsider)
+}
+
 fn random_signature(place_count: Size) -> Signature {
   signer = Sim.below(6)
   holder = if Sim.below(3) == 0 { Sim.below(6) } else { signer }
