@@ -1,0 +1,78 @@
+import ./policy { Place, Rule, Way }
+import ./pricing { Costs, Renewals }
+import ./samples { company_of, january, one, person, post, purchase, rule, stand_in }
+
+fn acme() -> Company {
+  two_managers = Way { all_of: [Place { role: "manager", count: 2 }], separate_departments: true }
+  people = [
+    person("rae", [post("sales", ["manager"], "sam")]),
+    person("sam", [post("sales", ["manager"], "dora")], [stand_in("fay", 10, 15)]),
+    person("sue", [post("sales", ["manager"], "dora")]),
+    person("fay", [post("finance", ["manager"], "dora", until: 25)]),
+    person("lee", [
+      post("legal", ["counsel"], until: 19),
+      post("legal", ["manager", "counsel"], from: 20),
+    ]),
+    person("dora", [post("finance", ["director"])]),
+  ]
+
+  company_of(people, [
+    Rule { ..rule("small", [one("manager", :requesters_manager)]), up_to: 100 },
+    Rule { ..rule("large", [one("director"), two_managers]), over: 100, up_to: 10_000 },
+    Rule { ..rule("review", [one("counsel")]), over: 1000, is_extra: true },
+  ])
+}
+
+fn is_authorized(contract: Contract, today: Int = 31) -> Bool {
+  decide(acme(), contract, january(today)).verdict is :authorized
+}
+
+test "one director, or two managers from separate departments" {
+  expect is_authorized(purchase(500, [("dora", 2)]))
+  expect is_authorized(purchase(500, [("sam", 2), ("fay", 3)]))
+  expect not is_authorized(purchase(500, [("sam", 2), ("sue", 3)]))
+  expect not is_authorized(purchase(500))
+}
+
+test "renewals can take a contract into a higher band" {
+  contract = purchase(100, [("sam", 2)])
+  costs = Costs { first_term: 100, renewals: Renewals { price: 0.01, times: 1 } }
+  expect is_authorized(contract) and not is_authorized(Contract { ..contract, costs })
+}
+
+test "every rule that applies has to be met, and one person may count in several" {
+  decision = decide(acme(), purchase(5000, [("dora", 2)]), january(31))
+  expect decision.verdict is not :authorized
+  expect decision.findings.map(item => (item.rule.name, item.fit is not none))
+    == [("large", true), ("review", false)]
+
+  expect is_authorized(purchase(5000, [("dora", 2), ("lee", 2)]))
+  expect is_authorized(purchase(5000, [("sam", 2), ("lee", 20)]))
+}
+
+test "an extra rule doesn't authorize a contract that the table doesn't cover" {
+  expect not is_authorized(purchase(10_000.01, [("dora", 2), ("lee", 2)]))
+}
+
+test "a manager who is also a stand-in fills either place, but not both" {
+  expect not is_authorized(purchase(500, [("sam", 2), ("sam", 12)]))
+  expect is_authorized(purchase(500, [("sam", 12), ("fay", 12)]))
+  expect is_authorized(purchase(500, [("sam", 12), ("sue", 12)]))
+}
+
+test "leaving doesn't undo an approval, and a promotion doesn't mend one" {
+  expect is_authorized(purchase(500, [("sam", 2), ("fay", 25)]))
+  expect not is_authorized(purchase(500, [("sam", 2), ("lee", 19)]))
+}
+
+test "approvals that can't count are listed with the reason" {
+  contract = purchase(500, [("rae", 1), ("lee", 2), ("fay", 5), ("dora", 6)])
+  decision = decide(acme(), contract, january(5))
+  expect decision.verdict is not :authorized
+  expect decision.uncounted.map(item => (item.approval.signer, item.reason))
+    == [("rae", :requester), ("lee", :no_authority), ("dora", :dated_later)]
+}
+
+test "a contract that names a stranger is refused" {
+  expect is_authorized(purchase(1, [("zed", 1)])) fails company.Problem.unknown(:person, "zed")
+}
