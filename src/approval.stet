@@ -3,8 +3,13 @@ import time { Date }
 import ./authority { Case }
 import ./company { Company }
 import ./contract { Approval, Contract }
+import ./groups { Limit, Suggestions, approvals_by }
 import ./judging { Finding, applicable, are_enough, meets }
+import ./names { Name }
+import ./policy { Rule }
 import ./pricing { Value }
+
+pub const default_max_groups: Limit = 10
 
 pub data Decision {
   verdict: Verdict,
@@ -13,7 +18,7 @@ pub data Decision {
   uncounted: List<Uncounted>,
 }
 
-pub type Verdict = authorized | incomplete
+pub type Verdict = authorized | incomplete(Suggestions)
 
 // An approval that couldn't fill any place, whoever else signed.
 pub data Uncounted { approval: Approval, reason: Reason }
@@ -22,13 +27,18 @@ pub type Reason = requester | dated_later | no_authority
 
 // Decides as of `today`. It fails if the contract names something that the company doesn't list, or
 // its value is too large to work out.
-pub fn decide(company: Company, contract: Contract, today: Date) -> Decision {
+pub fn decide(
+  company: Company,
+  contract: Contract,
+  today: Date,
+  max_groups: Limit = default_max_groups,
+) -> Decision {
   claim if succeeds { result.value == pricing.value_of(contract.costs) }
 
   // **Enough authority.** Every rule that applies is reported, and is met if it's authorized.
   claim if succeeds {
     case = Case { staff: company.staff, contract, value: result.value }
-    signed = signed_by(contract, today)
+    signed = contract.approvals.filter(approval => approval.day <= today)
     result.findings.map(finding => finding.rule) == applicable(case, company.rules)
       and (every finding in result.findings {
         if finding.fit is some(fit) { meets(case, finding.rule, signed, fit) }
@@ -49,21 +59,47 @@ pub fn decide(company: Company, contract: Contract, today: Date) -> Decision {
     }
   }
 
+  // **Real suggestions.** Each group's approvals would be enough, with those that there are.
+  claim if succeeds and result.verdict is :incomplete(suggestions) {
+    case = Case { staff: company.staff, contract, value: result.value }
+    every group in suggestions.groups { completes(case, company.rules, group, today) }
+  }
+
   company.check_contract(contract)
   value = pricing.value_of(contract.costs)
   case = Case { staff: company.staff, contract, value }
-  signed = contract.approvals.filter(approval => approval.day <= today)
+  signed = contract.signed_by(today)
   findings = judging.judge(case, company.rules, signed)
   uncounted = contract.approvals.filter_map(approval => {
     Uncounted { approval, reason: try why_uncounted(case, findings, approval, today) }
   })
 
-  verdict: Verdict = if judging.is_authorized(findings) { :authorized } else { :incomplete }
-  Decision { verdict, value, findings, uncounted }
+  if judging.is_authorized(findings) {
+    return Decision { verdict: :authorized, value, findings, uncounted }
+  }
+
+  // The search for groups isn't proved, so each is judged just as it would be once it had signed.
+  suggestions = groups.suggest(case, findings, signed, today, max_groups)
+  for group in suggestions.groups {
+    if not is_authorized_after(case, company.rules, group, today) {
+      panic("a suggested group completes the approval")
+    }
+  }
+
+  Decision { verdict: :incomplete(suggestions), value, findings, uncounted }
 }
 
-spec fn signed_by(contract: Contract, today: Date) -> [Approval] {
-  contract.approvals.filter(approval => approval.day <= today)
+fn is_authorized_after(case: Case, rules: [Rule], group: [Name], today: Date) -> Bool {
+  claim if result { completes(case, rules, group, today) }
+
+  approvals = case.contract.signed_by(today) + approvals_by(group, today)
+  judging.is_authorized(judging.judge(case, rules, approvals))
+}
+
+spec fn completes(case: Case, rules: [Rule], group: [Name], today: Date) -> Bool {
+  opaque
+  signed = case.contract.approvals.filter(approval => approval.day <= today)
+  are_enough(case, rules, signed + group.map(signer => Approval { signer, day: today }))
 }
 
 fn why_uncounted(case: Case, findings: [Finding], approval: Approval, today: Date) -> Reason? {

@@ -1,4 +1,4 @@
-import ./policy { Place, Rule, Way }
+import ./policy { Place, Way }
 import ./pricing { Costs, Renewals }
 import ./samples { company_of, january, one, person, post, purchase, rule, stand_in }
 
@@ -75,4 +75,59 @@ test "approvals that can't count are listed with the reason" {
 
 test "a contract that names a stranger is refused" {
   expect is_authorized(purchase(1, [("zed", 1)])) fails company.Problem.unknown(:person, "zed")
+}
+
+fn suggested(company: Company, contract: Contract, today: Int, limit: Limit = 10) -> Suggestions {
+  verdict = decide(company, contract, january(today), limit).verdict
+  :incomplete(suggestions) = verdict else panic("the contract is incomplete")
+  suggestions
+}
+
+// The groups as one line, such as "ann, bob+cy".
+fn groups_for(contract: Contract, today: Int, company: Company = acme()) -> Text {
+  suggested(company, contract, today).groups.map(group => group.join("+")).join(", ")
+}
+
+test "groups come smallest first, and leave out the requester" {
+  expect groups_for(purchase(500), 2) == "dora, fay+sam, fay+sue"
+}
+
+test "a group builds on the approvals so far" {
+  expect groups_for(purchase(500, [("sue", 1)]), 2) == "dora, fay"
+}
+
+test "a group has the people with authority today" {
+  contract = purchase(500, [("sue", 1)])
+  expect groups_for(contract, 12) == "dora, fay, sam"
+  expect groups_for(contract, 26) == "dora, lee"
+}
+
+test "someone who signed too early is asked to sign again" {
+  expect groups_for(purchase(500, [("sue", 1), ("lee", 19)]), 26) == "dora, lee"
+}
+
+test "a group meets all of the rules together" {
+  expect groups_for(purchase(5000), 20) == "dora+lee, fay+lee, lee+sam, lee+sue"
+}
+
+test "there's no group if the table has a gap, or nobody can fill a place" {
+  expect suggested(acme(), purchase(20_000), 2) == Suggestions {}
+  vacant = company_of([], [rule("any", [one("director")])])
+  expect suggested(vacant, purchase(1), 2) == Suggestions {}
+}
+
+test "a list that's cut short says so" {
+  expect suggested(acme(), purchase(500), 2, 1)
+    == Suggestions { groups: [["dora"]], has_more: true }
+  expect not suggested(acme(), purchase(500), 2, 3).has_more
+}
+
+test "one person who meets two rules is suggested before a pair" {
+  roles: List<Name> = ["counsel", "treasurer", "chief"]
+  people = roles.map(role => person(role, [post("legal", [role])]))
+  rules = [
+    rule("law", [one("counsel"), one("chief")]),
+    rule("cash", [one("treasurer"), one("chief")]),
+  ]
+  expect suggested(company_of(people, rules), purchase(1), 2, 1).groups == [["chief"]]
 }

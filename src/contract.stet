@@ -14,3 +14,7 @@ pub data Contract is Json {
 
 // It doesn't say in what role, or for whom, the signer signed. The library works that out.
 pub data Approval is Json { signer: Name, day: Date }
+
+pub fn Contract.signed_by(self, day: Date) -> List<Approval> {
+  @approvals.filter(approval => approval.day <= day)
+}
