@@ -19,6 +19,10 @@ pub type Value = exactly(Money) | unlimited
 // The total doesn't fit in a Money.
 pub data TooLarge {}
 
+TooLarge is Shown {
+  fn text(self) -> Text { "the contract's value is too large to work out" }
+}
+
 pub fn Value.exceeds(self, limit: Money) -> Bool {
   match self {
     :exactly(amount) => amount > limit
