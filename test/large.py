@@ -1,0 +1,87 @@
+#!/usr/bin/env python3
+"""Runs the built program on a company of 50,000 people, of whom 5,000 are managers."""
+import json
+import os
+import subprocess
+import time
+
+DEPARTMENTS = [f"department {number}" for number in range(40)]
+SIZE = 50_000
+
+
+def roles_of(number):
+    every = {"manager": 10, "engineer": 7, "counsel": 501, "director": 1001}
+    return [role for role, step in every.items() if number % step == 0]
+
+
+def person(number):
+    post = {
+        "from": "2020-01-01",
+        "department": DEPARTMENTS[number // 10 % len(DEPARTMENTS)],
+        "roles": roles_of(number),
+    }
+    if number > 0:
+        post["reports_to"] = f"p{(number - 1) // 100 * 10}"
+    cover = {"person": f"p{number - 1}", "from": "2027-01-01", "until": "2027-01-31"}
+    return {"posts": [post], "stands_in_for": [cover] if number % 50 == 1 else []}
+
+
+def way(separate=False, **counts):
+    places = [{"role": role, "count": count} for role, count in counts.items()]
+    return {"all_of": places, "separate_departments": separate}
+
+
+def run(rules, signers, *options):
+    company = {
+        "departments": DEPARTMENTS,
+        "categories": ["goods"],
+        "people": PEOPLE,
+        "rules": [{"name": f"rule {n}", "any_of": ways} for n, ways in enumerate(rules)],
+    }
+    contract = {
+        "category": "goods",
+        "department": DEPARTMENTS[0],
+        "requester": f"p{SIZE - 1}",
+        "costs": {"first_term": 1},
+        "approvals": [{"signer": signer, "day": "2027-01-06"} for signer in signers],
+    }
+    for name, contents in [("company.json", company), ("contract.json", contract)]:
+        with open(name, "w") as file:
+            json.dump(contents, file)
+
+    command = [os.environ["PROGRAM"], "company.json", "contract.json", "--on", "2027-01-06"]
+    started = time.monotonic()
+    done = subprocess.run([*command, *options], capture_output=True, text=True, timeout=120)
+    print(f"{time.monotonic() - started:.2f} s, exit code {done.returncode}")
+    return done
+
+
+def expect_groups(rules, signers, count, size):
+    """Checks how many groups there are, the first one's size, and that the last one completes."""
+    done = run(rules, signers, "--groups", str(count))
+    assert done.returncode == 1, done.stderr
+    *lines, last = done.stdout.split("signing today:\n")[1].splitlines()
+    groups = [line.strip().split(" + ") for line in lines]
+    assert last == "  (and other groups)" and len(groups) == count, done.stdout
+    assert len(groups[0]) == size, done.stdout
+    assert run(rules, signers + groups[-1]).returncode == 0
+
+
+PEOPLE = {f"p{number}": person(number) for number in range(SIZE)}
+
+expect_groups([[way(director=1), way(True, manager=2)], [way(counsel=1)]], [], count=100, size=1)
+expect_groups(
+    [[way(True, manager=4, engineer=2)], [way(director=2), way(manager=5)], [way(counsel=3)]],
+    ["p10", "p11"],
+    count=10,
+    size=5,
+)
+
+# A majority of the 50 directors.
+expect_groups([[way(director=26)]], [], count=10, size=26)
+
+# There's no shortage of managers, but there's one department too few.
+done = run([[way(True, manager=len(DEPARTMENTS) + 1)]], [])
+assert done.returncode == 1 and "No group could" in done.stdout, done.stdout
+
+assert run([[way(True, manager=10)]], list(PEOPLE)).returncode == 0
