@@ -131,3 +131,12 @@ test "one person who meets two rules is suggested before a pair" {
   ]
   expect suggested(company_of(people, rules), purchase(1), 2, 1).groups == [["chief"]]
 }
+
+test "many separate teams are listed without trying each mix of their members" {
+  teams: List<List<Name>> =
+    List.filled_by(30, team => List.filled_by(3, seat => "team {team} seat {seat}"))
+  people = teams.flat_map(team => team.map(role => person(role, [post("sales", [role])])))
+  ways = teams.map(team => Way { all_of: team.map(role => Place { role }) })
+  found = suggested(company_of(people, [rule("any team", ways)]), purchase(1), 2, 30)
+  expect found == Suggestions { groups: teams.sorted() }
+}

@@ -22,6 +22,7 @@ data Pool {
   way: Way,
   given: List<Signature>,
   possible: List<Signature>,  // if everyone signed today
+  helpers: Set<Name>,         // the signers of those
 }
 
 data Need { rule: Rule, pools: List<Pool> }
@@ -42,8 +43,7 @@ pub fn approvals_by(group: [Name], day: Date) -> List<Approval> {
 }
 
 // Any group other than a branch's own has to leave out one of that group's members. So leaving out
-// each member in turn reaches them all, and the work depends on the limit and not on how many
-// combinations of people there are.
+// each member in turn reaches them all, and the search can stop as soon as it has enough.
 pub fn suggest(
   case: Case,
   findings: [Finding],
@@ -54,7 +54,7 @@ pub fn suggest(
   if not judging.is_covered(findings) { return Suggestions {} }
 
   search = Search.new(case, findings, signed, today)
-  first = search.propose([]) else return Suggestions {}
+  first = search.propose(excluded: [], kept: []) else return Suggestions {}
   var branches: List<Branch> = [Branch { group: first, excluded: [], kept: [] }]
   var found = Set<Group>(), has_more = false
   while not has_more and branches.find_min_by(branch => branch.group.size) is some(index) {
@@ -75,14 +75,15 @@ fn Search.new(case: Case, findings: [Finding], signed: [Approval], today: Date) 
   var needs = List<Need>(), usefulness = Map<Name, Int>()
   for finding in findings {
     if finding.fit is not none { continue }
-    pools = finding.rule.any_of.map(way => Pool {
-      way,
-      given: case.possible_signatures(way, signed),
-      possible: case.possible_signatures(way, everyone),
+    pools = finding.rule.any_of.map(way => {
+      possible = case.possible_signatures(way, everyone)
+      helpers = Set.of(possible.map(signature => signature.signer))
+      Pool { way, given: case.possible_signatures(way, signed), possible, helpers }
     })
 
-    helpers = pools.flat_map(pool => pool.possible.map(signature => signature.signer))
-    for helper in Set.of(helpers) { usefulness.increment(helper) }
+    var helpers = Set<Name>()
+    for pool in pools { helpers.add_all(pool.helpers) }
+    for helper in helpers { usefulness.increment(helper) }
     needs.push(Need { rule: finding.rule, pools })
   }
 
@@ -100,22 +101,32 @@ fn Search.split(self, branch: Branch) -> List<Branch> {
   for member in branch.group {
     if kept.has(member) { continue }
     excluded = branch.excluded + [member]
-    if @propose(excluded) is some(group) { children.push(Branch { group, excluded, kept }) }
+    if @propose(excluded, kept) is some(group) { children.push(Branch { group, excluded, kept }) }
     kept.push(member)
   }
 
   children
 }
 
-// Returns a group that has none of `excluded`, if there is one. For each need it takes the way that
-// adds the fewest people, which tends to give the smallest group, but doesn't always.
-fn Search.propose(self, excluded: [Name]) -> Group? {
-  var group = List<Name>()
+// Returns a group that has none of `excluded`. For each need it takes the way that adds the fewest
+// people, which tends to give the smallest group, but doesn't always.
+//
+// Returns none if there's no such group, or none could have a use for all of `kept`. Without that
+// second test, a rule with many ways would have a branch for each mix of their members.
+fn Search.propose(self, excluded: [Name], kept: [Name]) -> Group? {
+  var group = List<Name>(), idle = copy kept
   for need in @needs {
-    choices = need.pools.filter_map(pool => @newcomers(pool, group, excluded))
+    var choices = List<List<Name>>()
+    for pool in need.pools {
+      choices.push(@newcomers(pool, group, excluded) else continue)
+      idle.retain(name => not pool.helpers.has(name))
+    }
+
     best = try choices.min_by(people => (people.size, -people.sum(name => @usefulness[name])))
     group.extend(best)
   }
+
+  if not idle.is_empty() { return none }
 
   // Someone who was added for a later need may have made an earlier member unnecessary.
   for index in reverse 0..group.size {
