@@ -14,3 +14,14 @@
 4. An approval counts only for the authority that its signer had on the day they signed.
 5. A contract is never valued at less than it can cost with all of its renewals.
 6. Every suggested group really completes the approval. If anybody could complete it, a group is suggested.
+
+## Other rules
+- Roles don't rank: a director fills a manager's place only if their post lists both roles, or the rule has a way for each.
+- A stand-in borrows a person's own roles, department and position in the reporting line, and not what that person has borrowed in turn. Both have to hold a post that day, and the absent person keeps their own authority.
+- The requester's reporting line is the one on the day of each approval. It stops at the first person who has no post that day, who may be the requester.
+- An approval isn't tied to a role or an order. Someone may sign more than once, and any one of their approvals may be used.
+- An approval that's dated after the day of the decision is listed as not counted, and isn't an error.
+- Each increase in a renewal's price is rounded up to a cent. A value above 2^63 - 1 cents is refused.
+- Groups are listed smaller first, and then by name. The search favors small groups, but a list that's cut short may leave out a smaller one than it shows.
+- Names have to match exactly. A person, department or category that the company doesn't list is refused, and so are two in one list that differ only in capitals or in spaces around them. A role that nobody holds is just vacant.
+- A loop in the reporting lines on any day is refused, and so is standing in for oneself.
