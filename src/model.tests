@@ -2,18 +2,50 @@
 // every place and every subset of people as a group, and calls none of the library's logic.
 import random { Rng }
 import time { Date }
-import ./approval { decide }
+import ./approval { Decision, Reason, decide }
+import ./authority { Signature }
 import ./contract { Approval, Contract }
+import ./judging { Fit }
 import ./names { Name }
 import ./policy { Place, Rule, Scope, Way }
-import ./pricing { Amount }
-import ./samples { company_of, january, post, purchase, stand_in }
+import ./pricing { Amount, Costs, Money, Percent, Renewals }
+import ./samples { company_of, january, post, stand_in }
 import ./staff { Person, Post, StandIn }
 
 data World { people: List<(Name, Person)>, rules: List<Rule>, contract: Contract, today: Date }
 
 // One person in one place.
 data Seat { signer: Name, holder: Name, department: Name }
+
+// Returns none if there's no end to the payments.
+fn World.cents(self) -> Int? {
+  costs = @contract.costs
+  var total = costs.first_term.units + costs.one_off.units
+  renewals = costs.renewals else return total
+  if renewals.times is none and renewals.price > 0 { return none }
+
+  var price = renewals.price.units
+  for _ in 0..(renewals.times else 0) {
+    total += price
+    price = (price * (10_000 + renewals.increase_percent.units) + 9_999) / 10_000
+  }
+
+  total
+}
+
+fn World.is_within(self, limit: Money?) -> Bool {
+  most = limit else return true
+  @cents() is some(cents) and cents <= most.units
+}
+
+fn World.rules_to_meet(self) -> List<Rule> {
+  @rules.filter(rule => {
+    (rule.categories == [] or rule.categories.has(@contract.category))
+      and (rule.departments == [] or rule.departments.has(@contract.department))
+      and (rule.over is none or not @is_within(rule.over))
+      and @is_within(rule.up_to)
+  })
+}
 
 fn World.post_of(self, name: Name, day: Date) -> Post? {
   for (other, person) in @people {
@@ -28,12 +60,11 @@ fn World.post_of(self, name: Name, day: Date) -> Post? {
 fn World.may_sign_for(self, approval: Approval, holder: Name) -> Bool {
   if [approval.signer, holder].has(@contract.requester) or approval.day > @today { return false }
   if @post_of(approval.signer, approval.day) is none { return false }
-  price = @contract.costs.first_term
   approval.signer == holder or @people.any(((name, person)) => {
     name == approval.signer and person.stands_in_for.any(cover => {
       cover.person == holder
         and cover.from <= approval.day <= cover.until
-        and price <= (cover.up_to else price)
+        and @is_within(cover.up_to)
     })
   })
 }
@@ -79,14 +110,41 @@ fn can_seat(choices: [List<Seat>], taken: [Seat], separate_departments: Bool) ->
   })
 }
 
-fn World.is_authorized_with(self, group: [Name]) -> Bool {
-  approvals = @contract.approvals + group.map(signer => Approval { signer, day: @today })
-  price = @contract.costs.first_term
-  rules = @rules.filter(rule => price > (rule.over else -1) and price <= (rule.up_to else price))
-  rules.any(rule => not rule.is_extra) and rules.all(rule => rule.any_of.any(way => {
+fn World.can_meet(self, rule: Rule, approvals: [Approval]) -> Bool {
+  rule.any_of.any(way => {
     choices = way.all_of.flat_map(place => List.filled(place.count, @seats(place, approvals)))
     can_seat(choices, [], way.separate_departments)
-  }))
+  })
+}
+
+// Whether the contract's approvals can fill the places in just this way.
+fn World.allows(self, fit: Fit) -> Bool {
+  var choices = List<List<Seat>>()
+  for index, place in fit.way.all_of {
+    signatures = fit.signatures.filter(signature => signature.place == index)
+    if signatures.size != place.count { return false }
+    for signature in signatures {
+      Signature { signer, day, holder, department, .. } = signature
+      seats = @seats(place, @contract.approvals.filter(approval => approval.day == day))
+      choices.push(seats.filter(seat => seat == Seat { signer, holder, department }))
+    }
+  }
+
+  choices.size == fit.signatures.size and can_seat(choices, [], fit.way.separate_departments)
+}
+
+// Returns why an approval doesn't count, if it doesn't.
+fn World.objection(self, approval: Approval) -> Reason? {
+  if approval.signer == @contract.requester { return :requester }
+  if approval.day > @today { return :dated_later }
+  places = @rules_to_meet().flat_map(rule => rule.any_of).flat_map(way => way.all_of)
+  if places.all(place => @seats(place, [approval]) == []) { :no_authority } else { none }
+}
+
+fn World.is_authorized_with(self, group: [Name]) -> Bool {
+  approvals = @contract.approvals + group.map(signer => Approval { signer, day: @today })
+  rules = @rules_to_meet()
+  rules.any(rule => not rule.is_extra) and rules.all(rule => @can_meet(rule, approvals))
 }
 
 // Returns every group that would be enough and has no smaller one inside it.
@@ -104,12 +162,19 @@ fn World.minimal_groups(self) -> List<List<Name>> {
 // People report only to those before them in this list, so there's never a loop.
 const everyone: List<Name> = ["ann", "bob", "cy", "dee", "eve", "flo", "rae"]
 const departments: List<Name> = ["sales", "finance", "legal"]
+const categories: List<Name> = ["goods", "software"]
 const roles: List<Name> = ["manager", "director"]
+const increases: List<Percent> = [0, 0.01, 50]
 
 fn pick<T: Copy + Owned>(edit rng: Rng, items: [T]) -> T { items[rng.below(items.size)] }
 
 fn random_post(edit rng: Rng, rank: Size, from: Int, until: Int) -> Post {
-  manager: Name? = if rank == 0 { none } else { pick(edit rng, everyone[..rank]) }
+  manager: Name? = if rank == 0 or rng.below(10) == 0 {
+    none
+  } else {
+    pick(edit rng, everyone[..rank])
+  }
+
   held = roles.filter(_ => rng.below(2) == 0)
   post(pick(edit rng, departments), held, manager, from, until)
 }
@@ -118,14 +183,15 @@ fn random_person(edit rng: Rng, rank: Size) -> Person {
   last_day = 1 + rng.below(6)
   var person = Person { posts: [random_post(edit rng, rank, 1, last_day)] }
   if rng.below(5) > 0 {
-    person.posts.push(random_post(edit rng, rank, last_day + 1, 9))
+    days_off = Int(rng.below(6) == 0)
+    person.posts.insert(rng.below(2), random_post(edit rng, rank, last_day + 1 + days_off, 9))
   }
 
   for other in everyone {
     if other == everyone[rank] or rng.below(6) > 0 { continue }
     from = 1 + rng.below(4)
     var cover = stand_in(other, from, from + rng.below(4))
-    if rng.below(4) == 0 { cover.up_to = 2 }
+    if rng.below(4) == 0 { cover.up_to = Amount(1 + rng.below(4)) }
     person.stands_in_for.push(cover)
   }
 
@@ -149,18 +215,40 @@ fn random_way(edit rng: Rng) -> Way {
 }
 
 fn random_rule(edit rng: Rng, name: Name) -> Rule {
+  over = rng.below(4)
   Rule {
     name,
-    over: if rng.below(5) == 0 { 1 } else { none },
-    up_to: if rng.below(5) == 0 { 2 } else { none },
+    categories: categories.filter(_ => rng.below(5) == 0),
+    departments: departments.filter(_ => rng.below(6) == 0),
+    over: if rng.below(5) == 0 { Amount(over) } else { none },
+    up_to: if rng.below(5) == 0 { Amount(over + 1 + rng.below(2)) } else { none },
     is_extra: rng.below(6) == 0,
     any_of: List.filled_by(1 + rng.below(3), _ => random_way(edit rng)),
   }
 }
 
+// The amounts are small, so that a value is often just at a limit, or a cent above it.
+fn random_costs(edit rng: Rng) -> Costs {
+  var costs = Costs { first_term: Amount(rng.below(4)), one_off: Amount(rng.below(2)) }
+  if rng.below(2) == 0 {
+    costs.renewals = Renewals {
+      price: Amount(rng.below(3)),
+      increase_percent: pick(edit rng, increases),
+      times: if rng.below(3) == 0 { none } else { rng.below(4) },
+    }
+  }
+
+  costs
+}
+
 fn random_world(edit rng: Rng) -> World {
-  var contract = purchase(Amount(1 + rng.below(3)))
-  contract.requester = pick(edit rng, everyone[4..])
+  var contract = Contract {
+    category: pick(edit rng, categories),
+    department: pick(edit rng, departments),
+    requester: pick(edit rng, everyone[4..]),
+    costs: random_costs(edit rng),
+  }
+
   for _ in 0..rng.below(6) {
     signer = pick(edit rng, everyone)
     contract.approvals.push(Approval { signer, day: january(1 + rng.below(6)) })
@@ -174,11 +262,32 @@ fn random_world(edit rng: Rng) -> World {
   }
 }
 
+// Compares all of a decision but its verdict.
+fn compare_details(world: World, decision: Decision) {
+  match decision.value {
+    :exactly(amount) => expect world.cents() == amount.units
+    :unlimited => expect world.cents() is none
+  }
+
+  expect decision.findings.map(finding => finding.rule) == world.rules_to_meet()
+  for finding in decision.findings {
+    match finding.fit {
+      some(fit) => expect finding.rule.any_of.has(fit.way) and world.allows(fit)
+      none => expect not world.can_meet(finding.rule, world.contract.approvals)
+    }
+  }
+
+  expect decision.uncounted.map(item => (item.approval, item.reason))
+    == world.contract.approvals.filter_map(approval => (approval, try world.objection(approval)))
+}
+
 // Returns the model's groups. For a contract that's already authorized, that's one empty group.
 fn compare(world: World, limit: Int) -> List<List<Name>> {
   expected = world.minimal_groups()
   company = company_of(world.people, world.rules)
-  match decide(company, world.contract, world.today, limit).verdict {
+  decision = decide(company, world.contract, world.today, limit)
+  compare_details(world, decision)
+  match decision.verdict {
     :authorized => expect world.is_authorized_with([])
     :incomplete(found) => {
       expect not world.is_authorized_with([])
@@ -186,14 +295,14 @@ fn compare(world: World, limit: Int) -> List<List<Name>> {
       expect Set.of(found.groups).size == found.groups.size
       expect found.groups.size == min(limit, expected.size)
       expect found.has_more == (expected.size > limit)
-      expect found.groups.map(group => group.size).is_sorted()
+      expect found.groups.map(group => (group.size, group)).is_sorted()
     }
   }
 
   expected
 }
 
-test "the verdict and the groups agree with the model" (seed: u64) {
+test "the whole decision agrees with the model" (seed: u64) {
   var rng = random.new(seed)
   _ = compare(random_world(edit rng), limit: 1 + rng.below(8))
 }
@@ -202,8 +311,15 @@ test "a fixed run of companies agrees too, and has every kind of outcome" {
   set_time_limit(120s)
 
   var rng = random.new(1)
-  outcomes = List.filled_by(1500, _ => compare(random_world(edit rng), limit: 100))
+  worlds = List.filled_by(2000, _ => random_world(edit rng))
+  outcomes = worlds.map(world => compare(world, limit: 100))
   expect outcomes.count(groups => groups.is_empty()) > 100
   expect outcomes.count(groups => groups.any(group => group.is_empty())) > 100
   expect outcomes.count(groups => groups.size > 3) > 100
+  expect worlds.count(world => world.cents() is none) > 100
+  for reason in Reason.all {
+    expect worlds.count(world => {
+      world.contract.approvals.any(approval => world.objection(approval) == reason)
+    }) > 100
+  }
 }

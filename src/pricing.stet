@@ -3,7 +3,7 @@ import json { Json }
 
 pub type Amount = Decimal(2)
 pub type Money = Amount where it >= 0
-type Hundredths = Decimal(2)
+pub type Hundredths = Decimal(2)
 pub type Percent = Hundredths where it >= 0
 
 pub data Costs is Json { first_term: Money, one_off: Money = 0, renewals: Renewals? = none }
