@@ -4,7 +4,7 @@ import ./contract { Approval, Contract }
 import ./names { Name }
 import ./policy { Place, Scope, Way }
 import ./pricing { Value }
-import ./staff { Post, Staff, StandIn }
+import ./staff { Post, Staff, StandIn, is_held_on, is_in_line, posts_of, reports_to }
 
 // A contract, and all else that decides who has authority over it.
 pub data Case { staff: read Staff, contract: read Contract, value: Value }
@@ -81,6 +81,8 @@ fn Case.is_covered_by(self, stand_in: StandIn, day: Date) -> Bool {
 }
 
 fn Case.is_in_scope(self, scope: Scope, holder: Name, post: Post, day: Date) -> Bool {
+  claim result == comes_from(self, scope, holder, post, day)
+
   match scope {
     :anywhere => true
     :department(department) => post.department == department
@@ -104,8 +106,7 @@ pub spec fn is_entitled(case: Case, way: Way, signature: Signature) -> Bool {
 
 spec fn has_suitable_holder(case: Case, way: Way, signature: Signature) -> Bool {
   place = way.all_of.get(signature.place) else return false
-  holder = case.staff.people.get(signature.holder) else return false
-  any post in holder.posts { suits(case, place, post, signature) }
+  any post in posts_of(case.staff, signature.holder) { suits(case, place, post, signature) }
 }
 
 spec fn may_act_for(case: Case, signer: Name, holder: Name, day: Date) -> Bool {
@@ -123,9 +124,15 @@ spec fn suits(case: Case, place: Place, post: Post, signature: Signature) -> Boo
   is_held_on(post, signature.day)
     and post.roles.has(place.role)
     and post.department == signature.department
-    and case.is_in_scope(place.from, signature.holder, post, signature.day)
+    and comes_from(case, place.from, signature.holder, post, signature.day)
 }
 
-spec fn is_held_on(post: Post, day: Date) -> Bool {
-  post.from <= day and (post.until is not some(last) or day <= last)
+spec fn comes_from(case: Case, scope: Scope, holder: Name, post: Post, day: Date) -> Bool {
+  match scope {
+    :anywhere => true
+    :department(department) => post.department == department
+    :contract_department => post.department == case.contract.department
+    :requesters_manager => reports_to(case.staff, case.contract.requester, holder, day)
+    :above_requester => is_in_line(case.staff, holder, case.contract.requester, day)
+  }
 }
