@@ -46,6 +46,14 @@ pub fn decide(
       and (result.verdict is not :authorized or are_enough(case, company.rules, signed))
   }
 
+  // **The verdict is what the findings show.** It's authorized just when they have a rule that
+  // isn't extra, and none that's not met.
+  claim if succeeds {
+    (result.verdict is :authorized)
+      == ((any finding in result.findings { not finding.rule.is_extra })
+        and every finding in result.findings { finding.fit is not none })
+  }
+
   // **No harm.** The requester has no part in a fit, and nobody else has more than one.
   claim if succeeds {
     every finding in result.findings {
