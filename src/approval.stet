@@ -1,6 +1,6 @@
 // The library's entry point: decides whether a contract has enough signatures.
 import time { Date }
-import ./authority { Case }
+import ./authority { Case, Signature, is_entitled, is_given }
 import ./company { Company }
 import ./contract { Approval, Contract }
 import ./groups { Limit, Suggestions, approvals_by }
@@ -73,14 +73,18 @@ pub fn decide(
     every group in suggestions.groups { completes(case, company.rules, group, today) }
   }
 
+  // **Approvals that don't count** are all listed, in order and with the reason, and no others are.
+  claim if succeeds {
+    case = Case { staff: company.staff, contract, value: result.value }
+    lists_objections(case, applicable(case, company.rules), today, result.uncounted)
+  }
+
   company.check_contract(contract)
   value = pricing.value_of(contract.costs)
   case = Case { staff: company.staff, contract, value }
   signed = contract.signed_by(today)
   findings = judging.judge(case, company.rules, signed)
-  uncounted = contract.approvals.filter_map(approval => {
-    Uncounted { approval, reason: try why_uncounted(case, findings, approval, today) }
-  })
+  uncounted = list_uncounted(case, findings, today)
 
   if judging.is_authorized(findings) {
     return Decision { verdict: :authorized, value, findings, uncounted }
@@ -110,7 +114,17 @@ spec fn completes(case: Case, rules: [Rule], group: [Name], today: Date) -> Bool
   are_enough(case, rules, signed + group.map(signer => Approval { signer, day: today }))
 }
 
+fn list_uncounted(case: Case, findings: [Finding], today: Date) -> List<Uncounted> {
+  claim lists_objections(case, findings.map(finding => finding.rule), today, result)
+
+  case.contract.approvals.filter_map(approval => {
+    Uncounted { approval, reason: try why_uncounted(case, findings, approval, today) }
+  })
+}
+
 fn why_uncounted(case: Case, findings: [Finding], approval: Approval, today: Date) -> Reason? {
+  claim result == objection(case, findings.map(finding => finding.rule), approval, today)
+
   if approval.signer == case.contract.requester { return :requester }
   if approval.day > today { return :dated_later }
   for finding in findings {
@@ -120,4 +134,26 @@ fn why_uncounted(case: Case, findings: [Finding], approval: Approval, today: Dat
   }
 
   :no_authority
+}
+
+spec fn lists_objections(case: Case, rules: [Rule], today: Date, listed: [Uncounted]) -> Bool {
+  opaque
+  listed.map(item => item.approval) == case.contract.approvals.filter(
+    approval => objection(case, rules, approval, today) is not none
+  ) and every item in listed { objection(case, rules, item.approval, today) == item.reason }
+}
+
+spec fn objection(case: Case, rules: [Rule], approval: Approval, today: Date) -> Reason? {
+  opaque
+  if approval.signer == case.contract.requester { return :requester }
+  if approval.day > today { return :dated_later }
+  has_use = any rule in rules {
+    any way in rule.any_of {
+      any signature: Signature {
+        is_given(signature, [approval]) and is_entitled(case, way, signature)
+      }
+    }
+  }
+
+  if has_use { none } else { :no_authority }
 }

@@ -24,10 +24,32 @@ pub fn Signature.involves(self, person: Str) -> Bool { @signer == person or @hol
 pub fn Case.possible_signatures(self, way: Way, approvals: [Approval]) -> List<Signature> {
   claim every signature in result { is_given(signature, approvals) }
   claim every signature in result { is_entitled(self, way, signature) }
+  claim every signature: Signature {
+    if is_given(signature, approvals) and is_entitled(self, way, signature) {
+      result.has(signature)
+    }
+  }
 
   var signatures = List<Signature>()
-  for approval in approvals {
-    for holder in @holders_behind(approval) {
+  for done, approval in approvals {
+    invariant every signature: Signature {
+      if is_given(signature, approvals[..done]) and is_entitled(self, way, signature) {
+        signatures.has(signature)
+      }
+    }
+
+    spec before = signatures
+    holders = @holders_behind(approval)
+    for at, holder in holders {
+      invariant every signature in before { signatures.has(signature) }
+      invariant every signature: Signature {
+        if is_given(signature, [approval])
+            and holders[..at].has(signature.holder)
+            and has_suitable_holder(self, way, signature) {
+          signatures.has(signature)
+        }
+      }
+
       signatures.append(@signatures_for(way, approval, holder))
     }
   }
@@ -44,10 +66,27 @@ fn Case.signatures_for(self, way: Way, approval: Approval, holder: Name) -> List
       and has_suitable_holder(self, way, signature)
   }
 
+  claim every signature: Signature {
+    if is_given(signature, [approval])
+        and signature.holder == holder
+        and has_suitable_holder(self, way, signature) {
+      result.has(signature)
+    }
+  }
+
   Approval { signer, day } = approval
   post = @staff.post_on(holder, day) else return []
   var signatures = List<Signature>()
   for index, place in way.all_of {
+    invariant every signature: Signature {
+      if signature.place < index
+          and is_given(signature, [approval])
+          and signature.holder == holder
+          and has_suitable_holder(self, way, signature) {
+        signatures.has(signature)
+      }
+    }
+
     if post.roles.has(place.role) and @is_in_scope(place.from, holder, post, day) {
       signatures.push(Signature { place: index, signer, day, holder, department: post.department })
     }
@@ -60,6 +99,9 @@ fn Case.signatures_for(self, way: Way, approval: Approval, holder: Name) -> List
 // borrows a person's own roles, and not those that they in turn have borrowed.
 fn Case.holders_behind(self, approval: Approval) -> List<Name> {
   claim every holder in result { may_act_for(self, approval.signer, holder, approval.day) }
+  claim every holder: Name {
+    if may_act_for(self, approval.signer, holder, approval.day) { result.has(holder) }
+  }
 
   signer = @staff.people.get(approval.signer) else return []
   if approval.signer == @contract.requester { return [] }
