@@ -21,11 +21,11 @@ pub spec fn is_fit(way: Way, chosen: [Signature]) -> Bool {
     and are_all_apart(chosen, way.separate_departments)
 }
 
-spec fn count_for(place: Int, chosen: [Signature]) -> Int {
+pub spec fn count_for(place: Int, chosen: [Signature]) -> Int {
   chosen.count(signature => signature.place == place)
 }
 
-spec fn are_all_apart(chosen: [Signature], separate_departments: Bool) -> Bool {
+pub spec fn are_all_apart(chosen: [Signature], separate_departments: Bool) -> Bool {
   every j in 0..chosen.size {
     every i in 0..j { are_apart(chosen[i], chosen[j], separate_departments) }
   }
@@ -37,6 +37,22 @@ spec fn are_apart(a: Signature, b: Signature, separate_departments: Bool) -> Boo
     and a.signer != b.holder
     and a.holder != b.signer
     and (a.department != b.department or not separate_departments)
+}
+
+pub spec fn can_fill(needed: [Int], candidates: [Signature], separate_departments: Bool) -> Bool {
+  opaque
+  any chosen: List<Signature> { fills(needed, candidates, separate_departments, chosen) }
+}
+
+pub spec fn fills(
+  needed: [Int],
+  candidates: [Signature],
+  separate_departments: Bool,
+  chosen: [Signature],
+) -> Bool {
+  (every place, count in needed { count_for(place, chosen) == count })
+    and are_all_apart(chosen, separate_departments)
+    and every signature in chosen { candidates.has(signature) }
 }
 
 // `needed` says how many more people each place needs.
@@ -68,12 +84,26 @@ fn fill(
 // Returns the index of a promising candidate for the place with the fewest to spare, so that a dead
 // end shows early. Returns none if the places can't all be filled.
 fn next_choice(needed: [Int], candidates: [Signature], separate_departments: Bool) -> Size? {
-  is_promising = try routing.promising(needed, candidates, separate_departments)
+  proved require needed.any(count => count != 0)
+  claim if result is none { not can_fill(needed, candidates, separate_departments) }
+
+  // A fault in the flow can only slow the search down.
+  is_promising = match routing.outlook(needed, candidates, separate_departments) {
+    :promising(flags) => flags
+    :short(shortage) if shortage.is_real(needed, candidates, separate_departments) => return none
+    :short(_) => List.filled(candidates.size, false)
+  }
+
   var spare = needed.map(count => -count)
   for candidate in candidates { spare[candidate.place] += 1 }
 
   var tightest: Int? = none
   for place, count in needed {
+    invariant if tightest is some(open) { 0 <= open < place and needed[open] > 0 }
+    invariant if tightest is none {
+      every earlier in 0..place { needed[earlier] <= 0 }
+    }
+
     if count > 0 and spare[place] <= spare[tightest else place] { tightest = place }
   }
 
@@ -81,7 +111,7 @@ fn next_choice(needed: [Int], candidates: [Signature], separate_departments: Boo
     if candidate.place == tightest and is_promising[index] { return index }
   }
 
-  panic("the flow passes through every open place")
+  candidates.find_where(candidate => candidate.place == tightest)
 }
 
 fn clash(a: Signature, b: Signature, separate_departments: Bool) -> Bool {

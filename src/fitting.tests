@@ -105,3 +105,12 @@ test "a fit is found whenever some subset of the candidates is one" (separate_de
     none => expect not subsets.any(subset => fills_exactly(way, subset))
   }
 }
+
+// Otherwise the search would still be right, but would try every combination.
+test "each shortage that the flow reports passes the check" (separate_departments: Bool) {
+  needed: List<Int> = List.filled_by(1 + Sim.below(3), _ => Sim.below(4))
+  candidates = List.filled_by(Sim.below(16), _ => random_signature(needed.size))
+  if routing.outlook(needed, candidates, separate_departments) is :short(shortage) {
+    expect shortage.is_real(needed, candidates, separate_departments)
+  }
+}

@@ -6,6 +6,10 @@
 // quite true: a flow may use one person both as a signer and as someone else's holder.
 import graph { Network }
 import ./authority { Signature }
+import ./shortage { Bottleneck, Shortage }
+
+// Whether the flow goes each candidate's way, or else why the places can't all be filled.
+pub type Outlook = promising(List<Bool>) | short(Shortage)
 
 // A department or a holder is two nodes, with one edge between them that limits it to one unit.
 type Node =
@@ -25,14 +29,12 @@ type Builder {
   costs: List<u32> = [],
 }
 
-// Returns whether the flow goes each candidate's way, or none if the places can't all be filled.
-// It goes the way of earlier candidates where it can.
-pub fn promising(
-  needed: [Int],
-  candidates: [Signature],
-  separate_departments: Bool,
-) -> List<Bool>? {
-  if needed.any(count => count > candidates.size) { return none }
+// The flow goes the way of earlier candidates where it can.
+pub fn outlook(needed: [Int], candidates: [Signature], separate_departments: Bool) -> Outlook {
+  if needed.find_where(count => count > candidates.size) is some(place) {
+    signers = Set.of(candidates.map(candidate => Bottleneck.person(candidate.signer)))
+    return :short(Shortage { places: Set.of([Int(place)]), bottlenecks: signers })
+  }
 
   var builder = Builder {}
   source = builder.node(:source)
@@ -49,8 +51,31 @@ pub fn promising(
   network = Network.from_edges(builder.nodes.size, builder.edges.keys())
     else panic("every edge joins two of the builder's nodes")
   flow = network.min_cost_flow(source, sink, builder.capacities, builder.costs, needed.sum())
-  if flow.total < needed.sum() { return none }
-  first_edges.map(edge => flow.edge_flows[edge] > 0)
+  if flow.total < needed.sum() { return :short(builder.shortage(flow.is_source_side)) }
+  :promising(first_edges.map(edge => flow.edge_flows[edge] > 0))
+}
+
+// The places that could take more flow are short, and the full edges that lead on from them are
+// why.
+fn Builder.shortage(self, is_source_side: [Bool]) -> Shortage {
+  nodes = @nodes.keys()
+  var places = Set<Int>(), bottlenecks = Set<Bottleneck>()
+  for (start, end), _ in @edges {
+    if nodes[end] is :place(place) and is_source_side[end] { places.add(place) }
+    if is_source_side[start] and not is_source_side[end] {
+      bottlenecks.add(nodes[end].bottleneck() else nodes[start].bottleneck() else continue)
+    }
+  }
+
+  Shortage { places, bottlenecks }
+}
+
+fn Node.bottleneck(self) -> Bottleneck? {
+  match self {
+    :source | :sink | :place(_) => none
+    :into_department(name) | :out_of_department(name) => :department(name)
+    :into_holder(name) | :out_of_holder(name) | :signer(name) => :person(name)
+  }
 }
 
 // Adds the edges from a candidate's place to the sink, and returns the first of them.
