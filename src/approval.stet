@@ -4,7 +4,7 @@ import ./authority { Case, Signature, is_entitled, is_given }
 import ./company { Company }
 import ./contract { Approval, Contract }
 import ./groups { Limit, Suggestions, approvals_by }
-import ./judging { Finding, applicable, are_enough, meets }
+import ./judging { Finding, applicable, are_enough, can_meet, meets }
 import ./names { Name }
 import ./policy { Rule }
 import ./pricing { Value }
@@ -44,6 +44,16 @@ pub fn decide(
         if finding.fit is some(fit) { meets(case, finding.rule, signed, fit) }
       })
       and (result.verdict is not :authorized or are_enough(case, company.rules, signed))
+  }
+
+  // **No false refusal.** If the signers can be arranged to meet a rule, it's shown as met, and if
+  // they can meet them all, it's authorized.
+  claim if succeeds {
+    case = Case { staff: company.staff, contract, value: result.value }
+    signed = contract.approvals.filter(approval => approval.day <= today)
+    (every finding in result.findings {
+      finding.fit is not none or not can_meet(case, finding.rule, signed)
+    }) and (result.verdict is :authorized or not are_enough(case, company.rules, signed))
   }
 
   // **The verdict is what the findings show.** It's authorized just when they have a rule that

@@ -2,6 +2,8 @@
 //
 // Giving each place to the first person who suits it isn't enough, since that person may be the
 // only one who suits another. So this searches, and goes back on a choice that leads nowhere.
+part lemmas/fitting
+
 import ./authority { Signature }
 import ./policy { Way }
 import ./routing
@@ -10,6 +12,19 @@ import ./routing
 pub fn fit(way: Way, candidates: [Signature]) -> List<Signature>? {
   claim if result is some(chosen) {
     is_fit(way, chosen) and every signature in chosen { candidates.has(signature) }
+  }
+
+  claim if result is none {
+    every chosen: List<Signature> {
+      not (is_fit(way, chosen) and every signature in chosen { candidates.has(signature) })
+    }
+  }
+
+  spec needed = way.all_of.map(place => Int(place.count))
+  prove every chosen: List<Signature> {
+    if is_fit(way, chosen) and (every signature in chosen { candidates.has(signature) }) {
+      fills(needed, candidates, way.separate_departments, chosen)
+    }
   }
 
   fill(way.all_of.map(place => place.count), copy candidates, way.separate_departments)
@@ -67,15 +82,25 @@ fn fill(
       and every signature in chosen { (old candidates).has(signature) }
   }
 
+  claim if result is none { not can_fill(needed, old candidates, separate_departments) }
+
   if needed.all(count => count == 0) { return [] }
 
   while next_choice(needed, candidates, separate_departments) is some(index) {
+    invariant if can_fill(needed, old candidates, separate_departments) {
+      can_fill(needed, candidates, separate_departments)
+    }
+
+    spec before = candidates
+
     // If no fit has this signature, the later passes needn't try it again in another order.
     choice = candidates.remove(index)
     var still_needed = copy needed
     still_needed[choice.place] -= 1
     rest = candidates.filter(other => not clash(choice, other, separate_departments))
+    spec tried = rest
     if fill(still_needed, rest, separate_departments) is some(others) { return others + [choice] }
+    proof dead_end_is_spare(needed, before, separate_departments, index, still_needed, tried)
   }
 
   none

@@ -16,8 +16,12 @@ pub fn judge(case: Case, rules: [Rule], approvals: [Approval]) -> List<Finding> 
     if finding.fit is some(fit) { meets(case, finding.rule, approvals, fit) }
   }
 
-  // The approvals are enough only if the table says so.
-  claim if is_authorized(result) { are_enough(case, rules, approvals) }
+  claim every finding in result {
+    (finding.fit is not none) == can_meet(case, finding.rule, approvals)
+  }
+
+  // The approvals are enough just when the table says so.
+  claim is_authorized(result) == are_enough(case, rules, approvals)
 
   rules
     .filter(rule => rule.applies_to(case.contract, case.value))
@@ -27,6 +31,7 @@ pub fn judge(case: Case, rules: [Rule], approvals: [Approval]) -> List<Finding> 
 // Returns a fit for the first of the rule's ways that has one.
 pub fn meet(case: Case, rule: Rule, approvals: [Approval]) -> Fit? {
   claim if result is some(fit) { meets(case, rule, approvals, fit) }
+  claim (result is not none) == can_meet(case, rule, approvals)
 
   for way in rule.any_of {
     if fitting.fit(way, case.possible_signatures(way, approvals)) is some(signatures) {
@@ -55,10 +60,14 @@ pub spec fn are_enough(case: Case, rules: [Rule], approvals: [Approval]) -> Bool
     applies(rule, case.contract, case.value) and not rule.is_extra
   })
     and every rule in rules {
-      if applies(rule, case.contract, case.value) {
-        any fit: Fit { meets(case, rule, approvals, fit) }
-      }
+      if applies(rule, case.contract, case.value) { can_meet(case, rule, approvals) }
     }
+}
+
+// The signers can be arranged to meet the rule.
+pub spec fn can_meet(case: Case, rule: Rule, approvals: [Approval]) -> Bool {
+  opaque
+  any fit: Fit { meets(case, rule, approvals, fit) }
 }
 
 pub spec fn meets(case: Case, rule: Rule, approvals: [Approval], fit: Fit) -> Bool {
