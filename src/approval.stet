@@ -1,9 +1,11 @@
 // The library's entry point: decides whether a contract has enough signatures.
+part lemmas/approval
+
 import time { Date }
 import ./authority { Case, Signature, is_entitled, is_given }
 import ./company { Company }
 import ./contract { Approval, Contract }
-import ./groups { Limit, Suggestions, approvals_by }
+import ./groups { Group, Limit, Suggestions }
 import ./judging { Finding, applicable, are_enough, can_meet, meets }
 import ./names { Name }
 import ./policy { Rule }
@@ -100,22 +102,16 @@ pub fn decide(
     return Decision { verdict: :authorized, value, findings, uncounted }
   }
 
-  // The search for groups isn't proved, so each is judged just as it would be once it had signed.
   suggestions = groups.suggest(case, findings, signed, today, max_groups)
-  for group in suggestions.groups {
-    if not is_authorized_after(case, company.rules, group, today) {
-      panic("a suggested group completes the approval")
-    }
+  prove every group: Group {
+    completes(case, company.rules, group, today)
+      == (judging.is_covered(findings)
+        and groups.meets_all(case, groups.unmet_rules(findings), signed, group, today))
+  } by {
+    only_unmet_rules_matter(case, company.rules, findings, signed, group, today)
   }
 
   Decision { verdict: :incomplete(suggestions), value, findings, uncounted }
-}
-
-fn is_authorized_after(case: Case, rules: [Rule], group: [Name], today: Date) -> Bool {
-  claim if result { completes(case, rules, group, today) }
-
-  approvals = case.contract.signed_by(today) + approvals_by(group, today)
-  judging.is_authorized(judging.judge(case, rules, approvals))
 }
 
 spec fn completes(case: Case, rules: [Rule], group: [Name], today: Date) -> Bool {

@@ -1,9 +1,11 @@
 // Finds groups of people who would complete an approval if they all signed today.
+part lemmas/groups
+
 import time { Date }
-import ./authority { Case, Signature }
+import ./authority { Case, Signature, is_entitled, is_given }
 import ./contract { Approval }
 import ./fitting
-import ./judging { Finding }
+import ./judging { Finding, can_meet, meets }
 import ./names { Name }
 import ./policy { Rule, Way }
 
@@ -34,6 +36,7 @@ type Search {
   needs: List<Need>,
   usefulness: Map<Name, Int>,  // how many of the needs each person could help with
 }
+  claim every need in @needs { is_stocked(@case, @signed, @today, need) }
 
 // The groups that have all of `kept` and none of `excluded` are found in this branch or below it.
 data Branch { group: Group, excluded: List<Name>, kept: List<Name> }
@@ -51,6 +54,10 @@ pub fn suggest(
   today: Date,
   limit: Limit,
 ) -> Suggestions {
+  claim every group in result.groups {
+    judging.is_covered(findings) and meets_all(case, unmet_rules(findings), signed, group, today)
+  }
+
   if not judging.is_covered(findings) { return Suggestions {} }
 
   search = Search.new(case, findings, signed, today)
@@ -58,6 +65,9 @@ pub fn suggest(
   var branches: List<Branch> = [Branch { group: first, excluded: [], kept: [] }]
   var found = Set<Group>(), has_more = false
   while not has_more and branches.find_min_by(branch => branch.group.size) is some(index) {
+    invariant every branch in branches { suffices(search, branch.group) }
+    invariant every group in found { suffices(search, group) }
+
     branch = branches.remove(index)
     if found.size == limit and not found.has(branch.group) {
       has_more = true
@@ -71,32 +81,52 @@ pub fn suggest(
 }
 
 fn Search.new(case: Case, findings: [Finding], signed: [Approval], today: Date) -> Search {
-  everyone = approvals_by(case.staff.people.keys(), today)
-  var needs = List<Need>(), usefulness = Map<Name, Int>()
-  for finding in findings {
-    if finding.fit is not none { continue }
-    pools = finding.rule.any_of.map(way => {
-      possible = case.possible_signatures(way, everyone)
-      helpers = Set.of(possible.map(signature => signature.signer))
-      Pool { way, given: case.possible_signatures(way, signed), possible, helpers }
-    })
+  claim identical(result.case, case) and result.signed == signed and result.today == today
+  claim result.needs.map(need => need.rule) == unmet_rules(findings)
 
+  everyone = approvals_by(case.staff.people.keys(), today)
+  var needs = findings.filter(finding => finding.fit is none).map(finding => Need {
+    rule: finding.rule,
+    pools: finding.rule.any_of.map(way => Pool.new(case, way, signed, everyone)),
+  })
+
+  var usefulness = Map<Name, Int>()
+  for need in needs {
     var helpers = Set<Name>()
-    for pool in pools { helpers.add_all(pool.helpers) }
+    for pool in need.pools { helpers.add_all(pool.helpers) }
     for helper in helpers { usefulness.increment(helper) }
-    needs.push(Need { rule: finding.rule, pools })
   }
 
   for edit need in needs {
-    for edit pool in need.pools {
-      pool.possible.sort_by(signature => -usefulness[signature.signer])
-    }
+    invariant needs.map(each => each.rule) == unmet_rules(findings)
+    invariant every each in needs { is_stocked(case, signed, today, each) }
+
+    spec before = need
+    need.put_useful_first(usefulness)
+    proof order_is_ignored(case, signed, today, before, need)
   }
 
   Search { case, signed, today, needs, usefulness }
 }
 
+fn Need.put_useful_first(edit self, usefulness: Map<Name, Int>) {
+  claim @rule == old @rule and @pools.size == old @pools.size
+  claim every index, pool in @pools { is_reordered((old @pools)[index], pool) }
+
+  for edit pool in @pools {
+    pool.possible.sort_by(signature => -usefulness[signature.signer])
+  }
+}
+
+fn Pool.new(case: Case, way: Way, signed: [Approval], everyone: [Approval]) -> Pool {
+  possible = case.possible_signatures(way, everyone)
+  helpers = Set.of(possible.map(signature => signature.signer))
+  Pool { way, given: case.possible_signatures(way, signed), possible, helpers }
+}
+
 fn Search.split(self, branch: Branch) -> List<Branch> {
+  claim every child in result { suffices(self, child.group) }
+
   var children = List<Branch>(), kept = copy branch.kept
   for member in branch.group {
     if kept.has(member) { continue }
@@ -114,15 +144,29 @@ fn Search.split(self, branch: Branch) -> List<Branch> {
 // Returns none if there's no such group, or none could have a use for all of `kept`. Without that
 // second test, a rule with many ways would have a branch for each mix of their members.
 fn Search.propose(self, excluded: [Name], kept: [Name]) -> Group? {
+  claim if result is some(group) { suffices(self, group) }
+
   var group = List<Name>(), idle = copy kept
-  for need in @needs {
+  for done, need in @needs {
+    invariant every met in @needs[..done] { is_met_with(@case, met.rule, @signed, group, @today) }
+
     var choices = List<List<Name>>()
     for pool in need.pools {
+      invariant every people in choices {
+        is_met_with(@case, need.rule, @signed, group + people, @today)
+      }
+
       choices.push(@newcomers(pool, group, excluded) else continue)
       idle.retain(name => not pool.helpers.has(name))
     }
 
     best = try choices.min_by(people => (people.size, -people.sum(name => @usefulness[name])))
+    prove every met in @needs[..done] {
+      is_met_with(@case, met.rule, @signed, group + best, @today)
+    } by {
+      more_signers_meet_it(@case, met.rule, @signed, group, group + best, @today)
+    }
+
     group.extend(best)
   }
 
@@ -130,15 +174,27 @@ fn Search.propose(self, excluded: [Name], kept: [Name]) -> Group? {
 
   // Someone who was added for a later need may have made an earlier member unnecessary.
   for index in reverse 0..group.size {
+    invariant suffices(self, group)
+
     others = group[..index] + group[index + 1..]
     if @is_enough(others) { group = others }
   }
 
+  proof more_signers_suffice(self, group, group.sorted())
   group.sorted()
 }
 
 // Returns who would have to sign, besides `group`, to fill the pool's places.
 fn Search.newcomers(self, pool: Pool, group: [Name], excluded: [Name]) -> List<Name>? {
+  proved require is_pool(@case, @signed, @today, pool)
+  claim if result is some(people) {
+    every need in @needs {
+      if need.rule.any_of.has(pool.way) {
+        is_met_with(@case, need.rule, @signed, group + people, @today)
+      }
+    }
+  }
+
   // The fit favors earlier candidates, so those that need nobody new come first.
   candidates = pool.given
     + pool.possible.filter(signature => group.has(signature.signer))
@@ -147,12 +203,91 @@ fn Search.newcomers(self, pool: Pool, group: [Name], excluded: [Name]) -> List<N
     })
 
   signatures = try fitting.fit(pool.way, candidates)
-  signatures
+  people = signatures
     .filter(signature => not pool.given.has(signature) and not group.has(signature.signer))
     .map(signature => signature.signer)
+
+  spec approvals = after_signing(@signed, group + people, @today)
+  prove every signature in signatures {
+    pool.given.has(signature)
+      or (pool.possible.has(signature) and (group + people).has(signature.signer))
+  }
+
+  prove every signature in signatures { is_given(signature, approvals) } by {
+    given_after_signing(signature, @signed, group + people, @today)
+  }
+
+  prove every need in @needs {
+    if need.rule.any_of.has(pool.way) {
+      meets(@case, need.rule, approvals, judging.Fit { way: pool.way, signatures })
+    }
+  }
+
+  people
 }
 
 fn Search.is_enough(self, group: [Name]) -> Bool {
+  claim result == suffices(self, group)
+
   approvals = @signed + approvals_by(group, @today)
+  prove approvals == after_signing(@signed, group, @today)
   @needs.all(need => judging.meet(@case, need.rule, approvals) is not none)
+}
+
+// The approvals that there would be once the group had signed.
+pub spec fn after_signing(signed: [Approval], group: [Name], today: Date) -> [Approval] {
+  signed + group.map(signer => Approval { signer, day: today })
+}
+
+pub spec fn unmet_rules(findings: [Finding]) -> [Rule] {
+  findings.filter(finding => finding.fit is none).map(finding => finding.rule)
+}
+
+pub spec fn is_met_with(
+  case: Case,
+  rule: Rule,
+  signed: [Approval],
+  group: [Name],
+  today: Date,
+) -> Bool {
+  opaque
+  can_meet(case, rule, after_signing(signed, group, today))
+}
+
+pub spec fn meets_all(
+  case: Case,
+  rules: [Rule],
+  signed: [Approval],
+  group: [Name],
+  today: Date,
+) -> Bool {
+  every rule in rules { is_met_with(case, rule, signed, group, today) }
+}
+
+spec fn suffices(search: Search, group: [Name]) -> Bool {
+  opaque
+  every need in search.needs {
+    is_met_with(search.case, need.rule, search.signed, group, search.today)
+  }
+}
+
+spec fn is_stocked(case: Case, signed: [Approval], today: Date, need: Need) -> Bool {
+  need.pools.size == need.rule.any_of.size and every index, pool in need.pools {
+    pool.way == need.rule.any_of[index] and is_pool(case, signed, today, pool)
+  }
+}
+
+spec fn is_pool(case: Case, signed: [Approval], today: Date, pool: Pool) -> Bool {
+  opaque
+  (every signature in pool.given {
+    is_given(signature, signed) and is_entitled(case, pool.way, signature)
+  })
+    and every signature in pool.possible {
+      signature.day == today and is_entitled(case, pool.way, signature)
+    }
+}
+
+spec fn is_reordered(before: Pool, after: Pool) -> Bool {
+  identical(after, Pool { ..before, possible: after.possible })
+    and is_permutation(before.possible, after.possible)
 }
