@@ -5,7 +5,7 @@ import time { Date }
 import ./authority { Case, Signature, is_entitled, is_given }
 import ./company { Company }
 import ./contract { Approval, Contract }
-import ./groups { Group, Limit, Suggestions }
+import ./groups { Group, Limit, Suggestions, is_within }
 import ./judging { Finding, applicable, are_enough, can_meet, meets }
 import ./names { Name }
 import ./policy { Rule }
@@ -83,6 +83,18 @@ pub fn decide(
   claim if succeeds and result.verdict is :incomplete(suggestions) {
     case = Case { staff: company.staff, contract, value: result.value }
     every group in suggestions.groups { completes(case, company.rules, group, today) }
+  }
+
+  // **Nobody is asked in vain.** No smaller part of a group would be enough.
+  claim if succeeds and result.verdict is :incomplete(suggestions) {
+    case = Case { staff: company.staff, contract, value: result.value }
+    every group in suggestions.groups {
+      every part: Group {
+        if is_within(part, group) and completes(case, company.rules, part, today) {
+          is_within(group, part)
+        }
+      }
+    }
   }
 
   // **Approvals that don't count** are all listed, in order and with the reason, and no others are.

@@ -58,15 +58,27 @@ pub fn suggest(
     judging.is_covered(findings) and meets_all(case, unmet_rules(findings), signed, group, today)
   }
 
+  claim every group in result.groups {
+    every part: Group {
+      if is_within(part, group) and meets_all(case, unmet_rules(findings), signed, part, today) {
+        is_within(group, part)
+      }
+    }
+  }
+
   if not judging.is_covered(findings) { return Suggestions {} }
 
   search = Search.new(case, findings, signed, today)
+  prove every group: Group {
+    suffices(search, group) == meets_all(case, unmet_rules(findings), signed, group, today)
+  }
+
   first = search.propose(excluded: [], kept: []) else return Suggestions {}
   var branches: List<Branch> = [Branch { group: first, excluded: [], kept: [] }]
   var found = Set<Group>(), has_more = false
   while not has_more and branches.find_min_by(branch => branch.group.size) is some(index) {
-    invariant every branch in branches { suffices(search, branch.group) }
-    invariant every group in found { suffices(search, group) }
+    invariant every branch in branches { is_minimal(search, branch.group) }
+    invariant every group in found { is_minimal(search, group) }
 
     branch = branches.remove(index)
     if found.size == limit and not found.has(branch.group) {
@@ -75,6 +87,14 @@ pub fn suggest(
       found.add(branch.group)
       branches.append(search.split(branch))
     }
+  }
+
+  prove every group in found {
+    every part: Group {
+      if is_within(part, group) and suffices(search, part) { is_within(group, part) }
+    }
+  } by {
+    no_smaller_part_suffices(search, part, group)
   }
 
   Suggestions { groups: found.keys().sorted_by(group => (group.size, group)), has_more }
@@ -125,7 +145,7 @@ fn Pool.new(case: Case, way: Way, signed: [Approval], everyone: [Approval]) -> P
 }
 
 fn Search.split(self, branch: Branch) -> List<Branch> {
-  claim every child in result { suffices(self, child.group) }
+  claim every child in result { is_minimal(self, child.group) }
 
   var children = List<Branch>(), kept = copy branch.kept
   for member in branch.group {
@@ -144,7 +164,7 @@ fn Search.split(self, branch: Branch) -> List<Branch> {
 // Returns none if there's no such group, or none could have a use for all of `kept`. Without that
 // second test, a rule with many ways would have a branch for each mix of their members.
 fn Search.propose(self, excluded: [Name], kept: [Name]) -> Group? {
-  claim if result is some(group) { suffices(self, group) }
+  claim if result is some(group) { is_minimal(self, group) }
 
   var group = List<Name>(), idle = copy kept
   for done, need in @needs {
@@ -174,13 +194,17 @@ fn Search.propose(self, excluded: [Name], kept: [Name]) -> Group? {
 
   // Someone who was added for a later need may have made an earlier member unnecessary.
   for index in reverse 0..group.size {
-    invariant suffices(self, group)
+    invariant suffices(self, group) and index <= group.size
+    invariant every member in group[index..] { is_needed(self, group, member) }
 
     others = group[..index] + group[index + 1..]
+    proof more_signers_suffice(self, all_but(group, group[index]), others)
+    proof needed_among_fewer(self, others, group)
     if @is_enough(others) { group = others }
   }
 
   proof more_signers_suffice(self, group, group.sorted())
+  proof needed_among_fewer(self, group.sorted(), group)
   group.sorted()
 }
 
@@ -269,6 +293,22 @@ spec fn suffices(search: Search, group: [Name]) -> Bool {
   every need in search.needs {
     is_met_with(search.case, need.rule, search.signed, group, search.today)
   }
+}
+
+pub spec fn is_within(part: [Name], whole: [Name]) -> Bool {
+  every name in part { whole.has(name) }
+}
+
+spec fn all_but(group: [Name], member: Name) -> [Name] { group.filter(name => name != member) }
+
+spec fn is_needed(search: Search, group: [Name], member: Name) -> Bool {
+  opaque
+  not suffices(search, all_but(group, member))
+}
+
+spec fn is_minimal(search: Search, group: [Name]) -> Bool {
+  opaque
+  suffices(search, group) and every member in group { is_needed(search, group, member) }
 }
 
 spec fn is_stocked(case: Case, signed: [Approval], today: Date, need: Need) -> Bool {

@@ -14,7 +14,7 @@ pub proof fn more_signers_meet_it(
   more: [Name],
   today: Date,
 ) {
-  require every name in fewer { more.has(name) }
+  require is_within(fewer, more)
   claim if is_met_with(case, rule, signed, fewer, today) {
     is_met_with(case, rule, signed, more, today)
   }
@@ -36,7 +36,7 @@ pub proof fn more_signers_meet_it(
 }
 
 proof fn more_signers_suffice(search: Search, fewer: [Name], more: [Name]) {
-  require every name in fewer { more.has(name) }
+  require is_within(fewer, more)
   claim if suffices(search, fewer) { suffices(search, more) }
 
   if suffices(search, fewer) {
@@ -54,4 +54,27 @@ proof fn order_is_ignored(case: Case, signed: [Approval], today: Date, before: N
     after.pools.size == before.pools.size
   require every index, pool in after.pools { is_reordered(before.pools[index], pool) }
   claim is_stocked(case, signed, today, after)
+}
+
+proof fn needed_among_fewer(search: Search, fewer: [Name], more: [Name]) {
+  require is_within(fewer, more)
+  claim every member in fewer {
+    if is_needed(search, more, member) { is_needed(search, fewer, member) }
+  }
+
+  prove every member in fewer {
+    if is_needed(search, more, member) { is_needed(search, fewer, member) }
+  } by {
+    more_signers_suffice(search, all_but(fewer, member), all_but(more, member))
+  }
+}
+
+proof fn no_smaller_part_suffices(search: Search, part: [Name], group: [Name]) {
+  claim if is_minimal(search, group) and is_within(part, group) and suffices(search, part) {
+    is_within(group, part)
+  }
+
+  if is_within(part, group) and group.first_where(name => not part.has(name)) is some(member) {
+    more_signers_suffice(search, part, all_but(group, member))
+  }
 }
