@@ -97,6 +97,14 @@ pub fn decide(
     }
   }
 
+  // **No dead end.** If anybody could complete the approval, a group is suggested.
+  claim if succeeds and result.verdict is :incomplete(suggestions) {
+    case = Case { staff: company.staff, contract, value: result.value }
+    every other: Group {
+      if completes(case, company.rules, other, today) { not suggestions.groups.is_empty() }
+    }
+  }
+
   // **Approvals that don't count** are all listed, in order and with the reason, and no others are.
   claim if succeeds {
     case = Case { staff: company.staff, contract, value: result.value }

@@ -4,7 +4,7 @@ part lemmas/groups
 import time { Date }
 import ./authority { Case, Signature, is_entitled, is_given }
 import ./contract { Approval }
-import ./fitting
+import ./fitting { is_fit }
 import ./judging { Finding, can_meet, meets }
 import ./names { Name }
 import ./policy { Rule, Way }
@@ -66,11 +66,23 @@ pub fn suggest(
     }
   }
 
+  claim every other: Group {
+    if judging.is_covered(findings)
+        and meets_all(case, unmet_rules(findings), signed, other, today) {
+      not result.groups.is_empty()
+    }
+  }
+
   if not judging.is_covered(findings) { return Suggestions {} }
 
   search = Search.new(case, findings, signed, today)
   prove every group: Group {
     suffices(search, group) == meets_all(case, unmet_rules(findings), signed, group, today)
+  }
+
+  proof minimal_groups_stand_for_all(search)
+  prove every group: Group {
+    is_sought(search, group, [], []) == is_minimal(search, group)
   }
 
   first = search.propose(excluded: [], kept: []) else return Suggestions {}
@@ -79,6 +91,7 @@ pub fn suggest(
   while not has_more and branches.find_min_by(branch => branch.group.size) is some(index) {
     invariant every branch in branches { is_minimal(search, branch.group) }
     invariant every group in found { is_minimal(search, group) }
+    invariant found.size > 0 or (branches.size > 0 and not has_more)
 
     branch = branches.remove(index)
     if found.size == limit and not found.has(branch.group) {
@@ -105,6 +118,7 @@ fn Search.new(case: Case, findings: [Finding], signed: [Approval], today: Date) 
   claim result.needs.map(need => need.rule) == unmet_rules(findings)
 
   everyone = approvals_by(case.staff.people.keys(), today)
+  prove is_everyone(case, everyone, today)
   var needs = findings.filter(finding => finding.fit is none).map(finding => Need {
     rule: finding.rule,
     pools: finding.rule.any_of.map(way => Pool.new(case, way, signed, everyone)),
@@ -139,6 +153,11 @@ fn Need.put_useful_first(edit self, usefulness: Map<Name, Int>) {
 }
 
 fn Pool.new(case: Case, way: Way, signed: [Approval], everyone: [Approval]) -> Pool {
+  claim result.way == way
+  claim every today: Date {
+    if is_everyone(case, everyone, today) { is_pool(case, signed, today, result) }
+  }
+
   possible = case.possible_signatures(way, everyone)
   helpers = Set.of(possible.map(signature => signature.signer))
   Pool { way, given: case.possible_signatures(way, signed), possible, helpers }
@@ -165,13 +184,24 @@ fn Search.split(self, branch: Branch) -> List<Branch> {
 // second test, a rule with many ways would have a branch for each mix of their members.
 fn Search.propose(self, excluded: [Name], kept: [Name]) -> Group? {
   claim if result is some(group) { is_minimal(self, group) }
+  claim if result is none {
+    every other: Group { not is_sought(self, other, excluded, kept) }
+  }
 
   var group = List<Name>(), idle = copy kept
   for done, need in @needs {
     invariant every met in @needs[..done] { is_met_with(@case, met.rule, @signed, group, @today) }
+    invariant is_within(idle, kept)
+    invariant every met in @needs[..done] { can_do_without(met.pools, excluded, idle) }
 
+    spec was_idle = idle
     var choices = List<List<Name>>()
-    for pool in need.pools {
+    for tried, pool in need.pools {
+      invariant is_within(idle, was_idle) and can_do_without(need.pools[..tried], excluded, idle)
+      invariant if choices.is_empty() {
+        every earlier in need.pools[..tried] { is_ruled_out(earlier, excluded) }
+      }
+
       invariant every people in choices {
         is_met_with(@case, need.rule, @signed, group + people, @today)
       }
@@ -180,6 +210,7 @@ fn Search.propose(self, excluded: [Name], kept: [Name]) -> Group? {
       idle.retain(name => not pool.helpers.has(name))
     }
 
+    proof no_pool_no_group(self, need, excluded, kept)
     best = try choices.min_by(people => (people.size, -people.sum(name => @usefulness[name])))
     prove every met in @needs[..done] {
       is_met_with(@case, met.rule, @signed, group + best, @today)
@@ -190,6 +221,7 @@ fn Search.propose(self, excluded: [Name], kept: [Name]) -> Group? {
     group.extend(best)
   }
 
+  proof idle_member_no_group(self, excluded, kept, idle)
   if not idle.is_empty() { return none }
 
   // Someone who was added for a later need may have made an earlier member unnecessary.
@@ -219,12 +251,22 @@ fn Search.newcomers(self, pool: Pool, group: [Name], excluded: [Name]) -> List<N
     }
   }
 
+  claim if result is none { is_ruled_out(pool, excluded) }
+
   // The fit favors earlier candidates, so those that need nobody new come first.
   candidates = pool.given
     + pool.possible.filter(signature => group.has(signature.signer))
     + pool.possible.filter(signature => {
       not group.has(signature.signer) and not excluded.has(signature.signer)
     })
+
+  prove every other: Group {
+    every chosen: List<Signature> {
+      if avoids(other, excluded) and is_drawn_from(pool, other, chosen) {
+        every signature in chosen { candidates.has(signature) }
+      }
+    }
+  }
 
   signatures = try fitting.fit(pool.way, candidates)
   people = signatures
@@ -311,6 +353,14 @@ spec fn is_minimal(search: Search, group: [Name]) -> Bool {
   suffices(search, group) and every member in group { is_needed(search, group, member) }
 }
 
+spec fn is_everyone(case: Case, approvals: [Approval], today: Date) -> Bool {
+  opaque
+  every signature: Signature {
+    is_given(signature, approvals)
+      == (signature.day == today and case.staff.people.has(signature.signer))
+  }
+}
+
 spec fn is_stocked(case: Case, signed: [Approval], today: Date, need: Need) -> Bool {
   need.pools.size == need.rule.any_of.size and every index, pool in need.pools {
     pool.way == need.rule.any_of[index] and is_pool(case, signed, today, pool)
@@ -319,12 +369,48 @@ spec fn is_stocked(case: Case, signed: [Approval], today: Date, need: Need) -> B
 
 spec fn is_pool(case: Case, signed: [Approval], today: Date, pool: Pool) -> Bool {
   opaque
-  (every signature in pool.given {
-    is_given(signature, signed) and is_entitled(case, pool.way, signature)
-  })
-    and every signature in pool.possible {
-      signature.day == today and is_entitled(case, pool.way, signature)
-    }
+  every signature: Signature {
+    is_allowed = is_entitled(case, pool.way, signature)
+    pool.given.has(signature) == (is_allowed and is_given(signature, signed))
+      and pool.possible.has(signature) == (is_allowed and signature.day == today)
+      and (pool.helpers.has(signature.signer) or not pool.possible.has(signature))
+  }
+}
+
+// The pool's places could be filled once the group had signed.
+spec fn serves(pool: Pool, group: [Name]) -> Bool {
+  opaque
+  any chosen: List<Signature> { is_drawn_from(pool, group, chosen) }
+}
+
+spec fn is_drawn_from(pool: Pool, group: [Name], chosen: [Signature]) -> Bool {
+  is_fit(pool.way, chosen) and every signature in chosen {
+    pool.given.has(signature) or (pool.possible.has(signature) and group.has(signature.signer))
+  }
+}
+
+spec fn is_ruled_out(pool: Pool, excluded: [Name]) -> Bool {
+  opaque
+  every group: Group {
+    if avoids(group, excluded) { not serves(pool, group) }
+  }
+}
+
+// None of `idle` could help with a pool that's still open.
+spec fn can_do_without(pools: [Pool], excluded: [Name], idle: [Name]) -> Bool {
+  every pool in pools {
+    is_ruled_out(pool, excluded) or every name in idle { not pool.helpers.has(name) }
+  }
+}
+
+spec fn avoids(group: [Name], excluded: [Name]) -> Bool {
+  every name in excluded { not group.has(name) }
+}
+
+// The group is one that a branch with these `excluded` and `kept` has to lead to.
+spec fn is_sought(search: Search, group: [Name], excluded: [Name], kept: [Name]) -> Bool {
+  opaque
+  is_minimal(search, group) and avoids(group, excluded) and is_within(kept, group)
 }
 
 spec fn is_reordered(before: Pool, after: Pool) -> Bool {

@@ -78,3 +78,118 @@ proof fn no_smaller_part_suffices(search: Search, part: [Name], group: [Name]) {
     more_signers_suffice(search, part, all_but(group, member))
   }
 }
+
+proof fn met_by_a_pool(search: Search, need: Need, group: [Name]) {
+  require is_stocked(search.case, search.signed, search.today, need)
+  claim is_met_with(search.case, need.rule, search.signed, group, search.today)
+    == any pool in need.pools { serves(pool, group) }
+
+  approvals = after_signing(search.signed, group, search.today)
+  prove every signature: Signature {
+    is_given(signature, approvals)
+      == (is_given(signature, search.signed)
+        or (signature.day == search.today and group.has(signature.signer)))
+  } by {
+    given_after_signing(signature, search.signed, group, search.today)
+  }
+
+  prove every pool in need.pools {
+    every chosen: List<Signature> {
+      if is_drawn_from(pool, group, chosen) {
+        meets(search.case, need.rule, approvals, judging.Fit { way: pool.way, signatures: chosen })
+      }
+    }
+  }
+
+  prove every pool in need.pools {
+    every fit: judging.Fit {
+      if fit.way == pool.way and meets(search.case, need.rule, approvals, fit) {
+        is_drawn_from(pool, group, fit.signatures)
+      }
+    }
+  }
+}
+
+proof fn no_pool_no_group(search: Search, need: Need, excluded: [Name], kept: [Name]) {
+  require any each in search.needs { identical(each, need) }
+  require is_stocked(search.case, search.signed, search.today, need)
+  claim if every pool in need.pools { is_ruled_out(pool, excluded) } {
+    every group: Group { not is_sought(search, group, excluded, kept) }
+  }
+
+  prove every group: Group {
+    if suffices(search, group) {
+      any pool in need.pools { serves(pool, group) }
+    }
+  } by {
+    met_by_a_pool(search, need, group)
+  }
+}
+
+// A group that has an idle member would be enough without them.
+proof fn idle_member_no_group(search: Search, excluded: [Name], kept: [Name], idle: [Name]) {
+  require every need in search.needs { is_stocked(search.case, search.signed, search.today, need) }
+  require is_within(idle, kept),
+    every need in search.needs { can_do_without(need.pools, excluded, idle) }
+  claim if idle.size > 0 {
+    every group: Group { not is_sought(search, group, excluded, kept) }
+  }
+
+  if idle.first() is some(member) {
+    prove every group: Group {
+      if suffices(search, group) and avoids(group, excluded) {
+        not is_needed(search, group, member)
+      }
+    } by {
+      prove every need in search.needs {
+        is_met_with(search.case, need.rule, search.signed, all_but(group, member), search.today)
+      } by {
+        met_by_a_pool(search, need, group)
+        met_by_a_pool(search, need, all_but(group, member))
+        prove every pool in need.pools {
+          if serves(pool, group) { serves(pool, all_but(group, member)) }
+        } by {
+          only_helpers_serve(pool, group, member)
+        }
+      }
+    }
+  }
+}
+
+proof fn only_helpers_serve(pool: Pool, group: [Name], member: Name) {
+  require every signature in pool.possible { signature.signer != member }
+  claim if serves(pool, group) { serves(pool, all_but(group, member)) }
+
+  prove every chosen: List<Signature> {
+    if is_drawn_from(pool, group, chosen) { is_drawn_from(pool, all_but(group, member), chosen) }
+  }
+}
+
+proof fn minimal_groups_stand_for_all(search: Search) {
+  claim every group: Group {
+    if suffices(search, group) { has_minimal_part(search, group) }
+  }
+
+  prove every group: Group {
+    if suffices(search, group) { has_minimal_part(search, group) }
+  } by {
+    trim(search, group)
+  }
+}
+
+// Drops members who aren't needed, one at a time.
+proof fn trim(search: Search, group: Group) {
+  require suffices(search, group), group.size <= 1 << 48
+  claim has_minimal_part(search, group)
+  decreases group.size
+
+  if group.first_where(member => not is_needed(search, group, member)) is some(member) {
+    trim(search, all_but(group, member))
+  } else {
+    prove is_minimal(search, group) and is_within(group, group)
+  }
+}
+
+spec fn has_minimal_part(search: Search, group: [Name]) -> Bool {
+  any part: Group { is_minimal(search, part) and is_within(part, group) }
+}
