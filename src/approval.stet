@@ -5,7 +5,7 @@ import time { Date }
 import ./authority { Case, Signature, is_entitled, is_given }
 import ./company { Company }
 import ./contract { Approval, Contract }
-import ./groups { Group, Limit, Suggestions, is_within }
+import ./groups { Group, Limit, Suggestions, includes_one_of, is_within }
 import ./judging { Finding, applicable, are_enough, can_meet, meets }
 import ./names { Name }
 import ./policy { Rule }
@@ -102,6 +102,21 @@ pub fn decide(
     case = Case { staff: company.staff, contract, value: result.value }
     every other: Group {
       if completes(case, company.rules, other, today) { not suggestions.groups.is_empty() }
+    }
+  }
+
+  // **No group is missed.** The list is only cut short at the limit. Otherwise, any people who
+  // could complete the approval include a group that's listed.
+  claim if succeeds and result.verdict is :incomplete(suggestions) {
+    case = Case { staff: company.staff, contract, value: result.value }
+    if suggestions.has_more {
+      suggestions.groups.size == max_groups
+    } else {
+      suggestions.groups.size <= max_groups and every other: Group {
+        if completes(case, company.rules, other, today) {
+          includes_one_of(other, suggestions.groups)
+        }
+      }
     }
   }
 

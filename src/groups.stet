@@ -73,6 +73,14 @@ pub fn suggest(
     }
   }
 
+  claim if result.has_more { result.groups.size == limit } else { result.groups.size <= limit }
+  claim every other: Group {
+    if judging.is_covered(findings)
+        and meets_all(case, unmet_rules(findings), signed, other, today) {
+      result.has_more or includes_one_of(other, result.groups)
+    }
+  }
+
   if not judging.is_covered(findings) { return Suggestions {} }
 
   search = Search.new(case, findings, signed, today)
@@ -92,6 +100,12 @@ pub fn suggest(
     invariant every branch in branches { is_minimal(search, branch.group) }
     invariant every group in found { is_minimal(search, group) }
     invariant found.size > 0 or (branches.size > 0 and not has_more)
+    invariant if has_more { found.size == limit } else { found.size <= limit }
+    invariant every other: Group {
+      if is_minimal(search, other) and not has_more {
+        (any group in found { is_within(group, other) }) or lead_to(search, branches, other)
+      }
+    }
 
     branch = branches.remove(index)
     if found.size == limit and not found.has(branch.group) {
@@ -110,7 +124,19 @@ pub fn suggest(
     no_smaller_part_suffices(search, part, group)
   }
 
-  Suggestions { groups: found.keys().sorted_by(group => (group.size, group)), has_more }
+  groups = found.keys().sorted_by(group => (group.size, group))
+  prove every group in found { groups.has(group) }
+  prove every other: Group {
+    if is_minimal(search, other) and not has_more { includes_one_of(other, groups) }
+  }
+
+  prove every other: Group {
+    if has_minimal_part(search, other) and not has_more { includes_one_of(other, groups) }
+  } by {
+    minimal_groups_are_all_it_takes(search, groups, other)
+  }
+
+  Suggestions { groups, has_more }
 }
 
 fn Search.new(case: Case, findings: [Finding], signed: [Approval], today: Date) -> Search {
@@ -165,11 +191,29 @@ fn Pool.new(case: Case, way: Way, signed: [Approval], everyone: [Approval]) -> P
 
 fn Search.split(self, branch: Branch) -> List<Branch> {
   claim every child in result { is_minimal(self, child.group) }
+  claim every other: Group {
+    if is_sought(self, other, branch.excluded, branch.kept) {
+      is_within(branch.group, other) or lead_to(self, result, other)
+    }
+  }
 
   var children = List<Branch>(), kept = copy branch.kept
-  for member in branch.group {
+  for done, member in branch.group {
+    invariant is_within(branch.group[..done], kept)
+    invariant every other: Group {
+      if is_sought(self, other, branch.excluded, branch.kept) {
+        is_within(kept, other) or lead_to(self, children, other)
+      }
+    }
+
     if kept.has(member) { continue }
     excluded = branch.excluded + [member]
+    prove every other: Group {
+      if is_sought(self, other, branch.excluded, branch.kept) and is_within(kept, other) {
+        other.has(member) or is_sought(self, other, excluded, kept)
+      }
+    }
+
     if @propose(excluded, kept) is some(group) { children.push(Branch { group, excluded, kept }) }
     kept.push(member)
   }
@@ -341,6 +385,10 @@ pub spec fn is_within(part: [Name], whole: [Name]) -> Bool {
   every name in part { whole.has(name) }
 }
 
+pub spec fn includes_one_of(people: [Name], groups: [Group]) -> Bool {
+  any group in groups { is_within(group, people) }
+}
+
 spec fn all_but(group: [Name], member: Name) -> [Name] { group.filter(name => name != member) }
 
 spec fn is_needed(search: Search, group: [Name], member: Name) -> Bool {
@@ -411,6 +459,10 @@ spec fn avoids(group: [Name], excluded: [Name]) -> Bool {
 spec fn is_sought(search: Search, group: [Name], excluded: [Name], kept: [Name]) -> Bool {
   opaque
   is_minimal(search, group) and avoids(group, excluded) and is_within(kept, group)
+}
+
+spec fn lead_to(search: Search, branches: [Branch], group: [Name]) -> Bool {
+  any branch in branches { is_sought(search, group, branch.excluded, branch.kept) }
 }
 
 spec fn is_reordered(before: Pool, after: Pool) -> Bool {

@@ -193,3 +193,12 @@ proof fn trim(search: Search, group: Group) {
 spec fn has_minimal_part(search: Search, group: [Name]) -> Bool {
   any part: Group { is_minimal(search, part) and is_within(part, group) }
 }
+
+proof fn minimal_groups_are_all_it_takes(search: Search, groups: [Group], people: [Name]) {
+  require every part: Group {
+    if is_minimal(search, part) { includes_one_of(part, groups) }
+  }
+
+  require has_minimal_part(search, people)
+  claim includes_one_of(people, groups)
+}
