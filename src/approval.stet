@@ -3,7 +3,7 @@ part lemmas/approval
 
 import time { Date }
 import ./authority { Case, Signature, is_entitled, is_given }
-import ./company { Company }
+import ./company { Company, lists_all_of }
 import ./contract { Approval, Contract }
 import ./groups { Group, Limit, Suggestions, includes_one_of, is_within }
 import ./judging { Finding, applicable, are_enough, can_meet, meets }
@@ -35,6 +35,7 @@ pub fn decide(
   today: Date,
   max_groups: Limit = default_max_groups,
 ) -> Decision {
+  claim succeeds == (lists_all_of(company, contract) and not pricing.is_too_large(contract.costs))
   claim if succeeds { result.value == pricing.value_of(contract.costs) }
 
   // **Enough authority.** Every rule that applies is reported, and is met if it's authorized.

@@ -35,6 +35,14 @@ Problem is Shown {
 }
 
 pub fn Company.new(take records: Records) -> Company fails Problem | staff.Problem {
+  // Decisions are made from just the records that were supplied.
+  claim if succeeds {
+    result.rules == (old records).rules
+      and identical(result.staff.people, (old records).people)
+      and result.departments == (old records).departments
+      and result.categories == (old records).categories
+  }
+
   Records { departments, categories, people, rules } = take records
   check_distinct(:department, departments)
   check_distinct(:category, categories)
@@ -51,10 +59,19 @@ pub fn Company.new(take records: Records) -> Company fails Problem | staff.Probl
 
 // Fails if the contract names anything that the company doesn't list.
 pub fn Company.check_contract(self, contract: Contract) fails Problem {
+  claim succeeds == lists_all_of(self, contract)
+
   @check_category(contract.category)
   @check_department(contract.department)
   @check_person(contract.requester)
   for approval in contract.approvals { @check_person(approval.signer) }
+}
+
+pub spec fn lists_all_of(company: Company, contract: Contract) -> Bool {
+  company.categories.has(contract.category)
+    and company.departments.has(contract.department)
+    and company.staff.people.has(contract.requester)
+    and every approval in contract.approvals { company.staff.people.has(approval.signer) }
 }
 
 // Roles aren't checked. One that nobody holds may be vacant, and it can't authorize anything.

@@ -63,6 +63,10 @@ spec fn paid_cents(costs: Costs, count: Int) -> Int {
   start + renewed_cents(renewals, min(count, renewals.times else count))
 }
 
+pub spec fn is_too_large(costs: Costs) -> Bool {
+  paid_cents(costs, costs.renewals?.times else 0) >= 1 << 63
+}
+
 pub fn value_of(costs: Costs) -> Value fails TooLarge {
   // The value is unlimited just when there's no end to the payments.
   claim if succeeds {
@@ -80,6 +84,9 @@ pub fn value_of(costs: Costs) -> Value fails TooLarge {
     every count: Size { paid_cents(costs, count) <= total.units }
   }
 
+  // It's refused just when that doesn't fit in a Money.
+  claim fails == is_too_large(costs)
+
   start = add(costs.first_term, costs.one_off)
   renewals = costs.renewals else return :exactly(start)
   if renewals.price == 0 { return :exactly(start) }
@@ -90,6 +97,7 @@ pub fn value_of(costs: Costs) -> Value fails TooLarge {
 fn cost_of_renewing(renewals: Renewals, times: Size) -> Money fails TooLarge {
   require renewals.price > 0
   claim if succeeds { result.units == renewed_cents(renewals, times) }
+  claim if fails { renewed_cents(renewals, times) >= 1 << 63 }
 
   if times == 0 { return 0 }
   if renewals.increase_percent == 0 {
@@ -102,6 +110,7 @@ fn cost_of_renewing(renewals: Renewals, times: Size) -> Money fails TooLarge {
     invariant price.units == renewal_cents(renewals, index - 1)
     invariant total.units == renewed_cents(renewals, index)
 
+    prove renewed_cents(renewals, index + 1) <= renewed_cents(renewals, times)
     increase = price.mul_div(renewals.increase_percent.units, whole, :ceiling) else fail TooLarge {}
     price = add(price, increase)
     total = add(total, price)
