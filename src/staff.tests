@@ -1,3 +1,4 @@
+import random { Rng }
 import ./samples { january, person, post, stand_in }
 
 fn staff_of(people: [(Name, Person)]) -> Staff { Staff.new(Map.of_pairs(people)) }
@@ -43,4 +44,54 @@ test "records that don't agree are refused" {
   expect staff_of([person("ann", [post("sales", [], "bob")])]) fails :unknown_manager("ann", "bob")
   expect staff_of([person("ann", [], [stand_in("bob")])]) fails :unknown_absentee("ann", "bob")
   expect staff_of([person("ann", [], [stand_in("ann")])]) fails :stands_in_for_self("ann")
+}
+
+const team: List<Name> = ["ann", "bob", "cy", "dee"]
+
+fn random_post(edit rng: Rng, name: Name) -> Post {
+  from = 1 + rng.below(6)
+  until: Int? = if rng.below(3) == 0 { none } else { from + rng.below(3) }
+  manager = team[rng.below(team.size)]
+  post("sales", [], if manager == name { none } else { manager }, from, until)
+}
+
+// The posts on a day, each as its holder and their manager.
+fn links_on(people: [(Name, Person)], day: Date) -> List<(Name, Name?)> {
+  people.flat_map(((name, record)) => {
+    record.posts
+      .filter(held => held.from <= day and day <= (held.until else day))
+      .map(held => (name, held.reports_to))
+  })
+}
+
+// Takes people away from the top down. Anyone who's left is in a loop, or below one.
+fn has_loop(take links: List<(Name, Name?)>) -> Bool {
+  for _ in team {
+    links = links.filter(link => links.any(above => above.0 == link.1))
+  }
+
+  not links.is_empty()
+}
+
+// A loop that got through would make `is_above` run forever.
+test "records are refused just when some day has a loop, or someone with two posts" {
+  var rng = random.new(1), overlaps = 0, loops = 0, accepted = 0
+  for _ in 0..5000 {
+    people = team.map(
+      name => person(name, List.filled_by(1 + rng.below(2), _ => random_post(edit rng, name)))
+    )
+    days = List.filled_by(9, day => links_on(people, january(1 + day)))
+    if days.any(links => Set.of(links.map(link => link.0)).size < links.size) {
+      expect staff_of(people) fails :overlapping_posts(_, _)
+      overlaps += 1
+    } else if days.any(links => has_loop(links)) {
+      expect staff_of(people) fails :reporting_loop(_, _)
+      loops += 1
+    } else {
+      expect staff_of(people) succeeds
+      accepted += 1
+    }
+  }
+
+  expect overlaps > 300 and loops > 300 and accepted > 300
 }
