@@ -56,6 +56,13 @@ fn run(options: Options) -> Decision fails BadInput {
 }
 
 fn main() -> u8 {
+  // The exit code is the verdict, unless the report was lost or the input was wrong.
+  claim every approval.decide returned decision {
+    result == 3 or result == if decision.verdict is :authorized { 0 } else { 1 }
+  }
+
+  claim if run failed _ { result == 2 }
+
   options = cli.read<Options>("signatures") catch e { return cli.report(e) }
   decision = run(options) catch e {
     return io.report(2, "signatures: {system.unquoted_line(e.message)}")

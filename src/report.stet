@@ -6,6 +6,11 @@ import ./judging { Finding }
 import ./policy { Place, Way }
 
 pub fn write(decision: Decision) -> Text {
+  // The first line is the verdict.
+  claim result.starts_with(
+    if decision.verdict is :authorized { "authorized\n" } else { "incomplete\n" }
+  )
+
   verdict = if decision.verdict is :authorized { "authorized" } else { "incomplete" }
   value = match decision.value {
     :exactly(amount) => amount.text().with_commas()

@@ -37,5 +37,11 @@ done
 expect_exit 2 "$PROGRAM" missing contract.json
 expect_text err 'no such file or folder'
 
+# An authorized contract whose report is lost doesn't exit with 0.
+if [ -w /dev/full ]; then
+  expect_exit 3 sh -c '"$@" > /dev/full' sh "$PROGRAM" "$demo/company.json" contract.json
+  expect_text err 'the report was lost'
+fi
+
 expect_exit 0 "$PROGRAM" --help
 expect_text out usage
