@@ -117,3 +117,40 @@ test "a wrong company, a missing file or a wrong option is refused" with scenari
     expect check() == refusal("company.json: the reporting line above Rae is a loop on 2025-05-01")
   })
 }
+
+test "the report says where a place has to be filled from" with scenarios {
+  (scope, words) = each(
+    (`"contract_department"`, "in the contract's department"),
+    (`"requesters_manager"`, "to whom the requester reports"),
+    (`"above_requester"`, "above the requester"),
+  )
+
+  with_demo(() => {
+    write_file("company.json", demo_company.replace(`{"department": "Legal"}`, scope))
+    expect check().stdout.contains("Legal review: not met. It needs one of:\n  counsel {words}\n")
+  })
+}
+
+test "records that disagree are refused, and the message says who to look at" with scenarios {
+  (right, wrong, message) = each(
+    (`"Ivan":`, `"rae":`, "Rae is listed twice"),
+    (`"until": "2026-12-31"`, `"until": "2027-01-01"`, "Lee has two posts on 2027-01-01"),
+    (`"reports_to": "Fay"`, `"reports_to": "Faye"`, "Ivan reports to Faye, who isn't listed"),
+    (`"person": "Fay"`, `"person": "Faye"`, "Sam stands in for Faye, who isn't listed"),
+    (`"person": "Fay"`, `"person": "Sam"`, "Sam is their own stand-in"),
+    (`["Board",`, `["sales", "Board",`, "the department Sales is listed twice"),
+  )
+
+  with_demo(() => {
+    write_file("company.json", demo_company.replace(right, wrong))
+    expect check() == refusal("company.json: {message}")
+  })
+}
+
+// If the second one won, Rae could approve her own contract.
+test "a contract can't name its requester twice" with scenarios {
+  with_demo(() => {
+    write_file("contract.json", demo_contract.replace(`"costs"`, `"requester": "Ivan", "costs"`))
+    expect check() == refusal(`contract.json: "requester": appears twice`)
+  })
+}
