@@ -31,17 +31,9 @@ pub fn Case.possible_signatures(self, way: Way, approvals: [Approval]) -> List<S
   }
 
   var signatures = List<Signature>()
-  for done, approval in approvals {
-    invariant every signature: Signature {
-      if is_given(signature, approvals[..done]) and is_entitled(self, way, signature) {
-        signatures.has(signature)
-      }
-    }
-
-    spec before = signatures
+  for approval in approvals {
     holders = @holders_behind(approval)
     for at, holder in holders {
-      invariant every signature in before { signatures.has(signature) }
       invariant every signature: Signature {
         if is_given(signature, [approval])
             and holders[..at].has(signature.holder)

@@ -20,13 +20,6 @@ pub fn fit(way: Way, candidates: [Signature]) -> List<Signature>? {
     }
   }
 
-  spec needed = way.all_of.map(place => Int(place.count))
-  prove every chosen: List<Signature> {
-    if is_fit(way, chosen) and (every signature in chosen { candidates.has(signature) }) {
-      fills(needed, candidates, way.separate_departments, chosen)
-    }
-  }
-
   fill(way.all_of.map(place => place.count), copy candidates, way.separate_departments)
 }
 
@@ -87,6 +80,7 @@ fn fill(
   if needed.all(count => count == 0) { return [] }
 
   while next_choice(needed, candidates, separate_departments) is some(index) {
+    // Dropping the candidates that led nowhere hasn't lost a fit.
     invariant if can_fill(needed, old candidates, separate_departments) {
       can_fill(needed, candidates, separate_departments)
     }

@@ -99,8 +99,8 @@ pub fn suggest(
   while not has_more and branches.find_min_by(branch => branch.group.size) is some(index) {
     invariant every branch in branches { is_minimal(search, branch.group) }
     invariant every group in found { is_minimal(search, group) }
-    invariant found.size > 0 or (branches.size > 0 and not has_more)
-    invariant if has_more { found.size == limit } else { found.size <= limit }
+
+    // Each group with no spare member has been found, or lies in a branch that's still open.
     invariant every other: Group {
       if is_minimal(search, other) and not has_more {
         (any group in found { is_within(group, other) }) or lead_to(search, branches, other)
@@ -125,10 +125,6 @@ pub fn suggest(
   }
 
   groups = found.keys().sorted_by(group => (group.size, group))
-  prove every group in found { groups.has(group) }
-  prove every other: Group {
-    if is_minimal(search, other) and not has_more { includes_one_of(other, groups) }
-  }
 
   prove every other: Group {
     if has_minimal_part(search, other) and not has_more { includes_one_of(other, groups) }
@@ -198,8 +194,7 @@ fn Search.split(self, branch: Branch) -> List<Branch> {
   }
 
   var children = List<Branch>(), kept = copy branch.kept
-  for done, member in branch.group {
-    invariant is_within(branch.group[..done], kept)
+  for member in branch.group {
     invariant every other: Group {
       if is_sought(self, other, branch.excluded, branch.kept) {
         is_within(kept, other) or lead_to(self, children, other)
@@ -235,7 +230,6 @@ fn Search.propose(self, excluded: [Name], kept: [Name]) -> Group? {
   var group = List<Name>(), idle = copy kept
   for done, need in @needs {
     invariant every met in @needs[..done] { is_met_with(@case, met.rule, @signed, group, @today) }
-    invariant is_within(idle, kept)
     invariant every met in @needs[..done] { can_do_without(met.pools, excluded, idle) }
 
     spec was_idle = idle
@@ -270,6 +264,7 @@ fn Search.propose(self, excluded: [Name], kept: [Name]) -> Group? {
 
   // Someone who was added for a later need may have made an earlier member unnecessary.
   for index in reverse 0..group.size {
+    // The group stays enough, and whoever was needed is still needed once others have gone.
     invariant suffices(self, group) and index <= group.size
     invariant every member in group[index..] { is_needed(self, group, member) }
 
@@ -304,14 +299,6 @@ fn Search.newcomers(self, pool: Pool, group: [Name], excluded: [Name]) -> List<N
       not group.has(signature.signer) and not excluded.has(signature.signer)
     })
 
-  prove every other: Group {
-    every chosen: List<Signature> {
-      if avoids(other, excluded) and is_drawn_from(pool, other, chosen) {
-        every signature in chosen { candidates.has(signature) }
-      }
-    }
-  }
-
   signatures = try fitting.fit(pool.way, candidates)
   people = signatures
     .filter(signature => not pool.given.has(signature) and not group.has(signature.signer))
@@ -327,12 +314,6 @@ fn Search.newcomers(self, pool: Pool, group: [Name], excluded: [Name]) -> List<N
     given_after_signing(signature, @signed, group + people, @today)
   }
 
-  prove every need in @needs {
-    if need.rule.any_of.has(pool.way) {
-      meets(@case, need.rule, approvals, judging.Fit { way: pool.way, signatures })
-    }
-  }
-
   people
 }
 
@@ -340,7 +321,6 @@ fn Search.is_enough(self, group: [Name]) -> Bool {
   claim result == suffices(self, group)
 
   approvals = @signed + approvals_by(group, @today)
-  prove approvals == after_signing(@signed, group, @today)
   @needs.all(need => judging.meet(@case, need.rule, approvals) is not none)
 }
 

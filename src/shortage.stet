@@ -44,8 +44,6 @@ fn Shortage.needs_too_many(self, needed: [Int]) -> Bool {
 
   var total: i128 = 0
   for place, count in needed {
-    invariant total == demand(@places, needed, place)
-
     if @places.has(place) { total += count }
   }
 

@@ -123,17 +123,13 @@ pub fn Staff.is_above(self, senior: Str, junior: Str, day: Date) -> Bool {
   var current = junior
   spec var climbed = 0
   while @manager_on(current, day) is some(manager) {
+    // `current` is that many levels up, and `senior` wasn't at any level on the way.
     invariant climbed >= 0 and is_above_by(self, current, junior, day, climbed)
     invariant every levels in 1..=climbed { not is_above_by(self, senior, junior, day, levels) }
 
     proof next_in_line(self, current, junior, day, climbed, senior)
-    proof next_in_line(self, current, junior, day, climbed, manager)
     spec climbed += 1
-    if manager == senior {
-      proof found_in_line(self, senior, junior, day, Levels { count: climbed })
-      return true
-    }
-
+    if manager == senior { return true }
     current = manager
   }
 

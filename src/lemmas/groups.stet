@@ -23,15 +23,6 @@ pub proof fn more_signers_meet_it(
     if is_given(signature, after_signing(signed, fewer, today)) {
       is_given(signature, after_signing(signed, more, today))
     }
-  } by {
-    given_after_signing(signature, signed, fewer, today)
-    given_after_signing(signature, signed, more, today)
-  }
-
-  prove every fit: judging.Fit {
-    if meets(case, rule, after_signing(signed, fewer, today), fit) {
-      meets(case, rule, after_signing(signed, more, today), fit)
-    }
   }
 }
 
@@ -85,21 +76,6 @@ proof fn met_by_a_pool(search: Search, need: Need, group: [Name]) {
     == any pool in need.pools { serves(pool, group) }
 
   approvals = after_signing(search.signed, group, search.today)
-  prove every signature: Signature {
-    is_given(signature, approvals)
-      == (is_given(signature, search.signed)
-        or (signature.day == search.today and group.has(signature.signer)))
-  } by {
-    given_after_signing(signature, search.signed, group, search.today)
-  }
-
-  prove every pool in need.pools {
-    every chosen: List<Signature> {
-      if is_drawn_from(pool, group, chosen) {
-        meets(search.case, need.rule, approvals, judging.Fit { way: pool.way, signatures: chosen })
-      }
-    }
-  }
 
   prove every pool in need.pools {
     every fit: judging.Fit {
@@ -145,7 +121,6 @@ proof fn idle_member_no_group(search: Search, excluded: [Name], kept: [Name], id
         is_met_with(search.case, need.rule, search.signed, all_but(group, member), search.today)
       } by {
         met_by_a_pool(search, need, group)
-        met_by_a_pool(search, need, all_but(group, member))
         prove every pool in need.pools {
           if serves(pool, group) { serves(pool, all_but(group, member)) }
         } by {
@@ -159,10 +134,6 @@ proof fn idle_member_no_group(search: Search, excluded: [Name], kept: [Name], id
 proof fn only_helpers_serve(pool: Pool, group: [Name], member: Name) {
   require every signature in pool.possible { signature.signer != member }
   claim if serves(pool, group) { serves(pool, all_but(group, member)) }
-
-  prove every chosen: List<Signature> {
-    if is_drawn_from(pool, group, chosen) { is_drawn_from(pool, all_but(group, member), chosen) }
-  }
 }
 
 proof fn minimal_groups_stand_for_all(search: Search) {
@@ -185,8 +156,6 @@ proof fn trim(search: Search, group: Group) {
 
   if group.first_where(member => not is_needed(search, group, member)) is some(member) {
     trim(search, all_but(group, member))
-  } else {
-    prove is_minimal(search, group) and is_within(group, group)
   }
 }
 

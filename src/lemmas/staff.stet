@@ -53,8 +53,3 @@ proof fn line_ends(staff: Staff, top: Str, junior: Str, day: Date, height: Int, 
     line_ends(staff, top, junior, day, height, levels - 1)
   }
 }
-
-proof fn found_in_line(staff: Staff, senior: Str, junior: Str, day: Date, levels: Levels) {
-  require levels.count >= 1, is_above_by(staff, senior, junior, day, levels.count)
-  claim is_in_line(staff, senior, junior, day)
-}
