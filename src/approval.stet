@@ -72,8 +72,8 @@ pub fn decide(
     every finding in result.findings {
       if finding.fit is some(fit) {
         every i, first in fit.signatures {
-          not first.involves(contract.requester) and every j, second in fit.signatures {
-            i == j or not (first.involves(second.signer) or first.involves(second.holder))
+          not has_part_in(contract.requester, first) and every j, second in fit.signatures {
+            i == j or not (has_part_in(second.signer, first) or has_part_in(second.holder, first))
           }
         }
       }
@@ -148,6 +148,11 @@ pub fn decide(
   }
 
   Decision { verdict: :incomplete(suggestions), value, findings, uncounted }
+}
+
+// This doesn't call `Signature.involves`, so that a slip there can't change the claim too.
+spec fn has_part_in(person: Name, signature: Signature) -> Bool {
+  person == signature.signer or person == signature.holder
 }
 
 spec fn completes(case: Case, rules: [Rule], group: [Name], today: Date) -> Bool {
