@@ -83,15 +83,28 @@ NOTES.md has the finer rules, and the choices that were made where SPEC.md is si
 
 **Proved,** for every decision that `approval.decide` returns:
 - The value is all that the contract can cost, to the cent. It's unlimited just when paid renewals have no end.
-- The rules that it reports are exactly those that apply.
-- It's authorized only if a rule that isn't extra applies, and every rule that applies has all the places of one of its ways filled, by approvals that aren't dated after the day of the decision.
+- The rules that it reports are exactly those that apply. Each is shown as met just when the signers can be arranged to fill all the places of one of its ways, by approvals that aren't dated after the day of the decision.
+- It's authorized just when every rule that it reports is shown as met, and one of them isn't extra.
 - Nobody fills two places in a joint approval, and the requester fills none, by their own hand, as a stand-in or through one. Where departments have to be separate, they are.
-- Each place is filled by someone who held a post on the day they signed, and who on that day either had the role, or was a stand-in, within any limit on value, for someone who had it. Whether a person meets a place's `from` is only tested.
+- Each place is filled by someone who held a post on the day they signed, and who on that day either had the role, or was a stand-in, within any limit on value, for someone who had it. Whoever had the role meets the place's `from`, by their department and the reporting lines of that day.
+- Each suggested group would complete the approval by signing on the day of the decision, and no smaller part of it would. If anybody could complete it that day, a group is suggested.
+- The list of groups says that it's cut short only if it has reached its limit. Otherwise, any people who could complete the approval include a group that's listed.
+- The approvals listed as not counted are exactly the requester's, those dated later and those that could fill no place, each with its reason.
 
-**Checked on every call:** each suggested group is judged as if it had signed, and the call panics sooner than return one that isn't enough.
+**Proved** of the code around it:
+- A `Company` has just the people, rules, departments and categories that it was given, and nobody in it has two posts on one day.
+- `decide` refuses a contract just when it names a person, department or category that the company doesn't list, or its value is too large to work out.
+- The report's first line is the verdict. So is the command's exit code, unless that's 3.
 
-**Only tested,** by comparing with a brute-force model on random companies: that a contract with enough approvals is authorized, that no group has a member it doesn't need, and that no group is missed unless the list says it's cut short.
+**Where the proofs stop:**
+- They cover calls that return, and don't show that a call ends, how long it takes, or that it can't panic. Indexes, sums and the flow network's edges are checked as the program runs. No rule above rests on such a check.
+- They start from the records once those have been read. Two different names are two people, or two departments.
+- The network flow that steers the search isn't proved, and isn't trusted. Its word that the places can't be filled is only taken if a proved check agrees, and otherwise the search goes on.
 
-**Only tested,** by examples: refusing bad input, the reasons that approvals didn't count, and the command and its report.
+**Only tested,** on random companies: that the groups are in order, with none listed twice and no name twice in one; that a list which says it's cut short really has more; that a loop in the reporting lines is refused, and sound records aren't; and that the check agrees with the flow, which keeps the search fast. A brute-force model also checks whole decisions, in case a claim misstates a rule.
+
+**Only tested,** by examples: reading the files and options, refusing other bad input such as names that differ only in capitals, the day that the command decides for, and the rest of the report.
+
+The claims are at the top of `decide`, in src/approval.stet, and `stet prove --list-claims` lists them. src/lemmas/ has the longer proofs.
 
 In a company of 50,000 people with 5,000 managers, a verdict takes about 0.1 s, and ten groups for three overlapping rules take under 5 s. Fitting is a search, so a contrived web of stand-ins or rules could take far longer.
