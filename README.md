@@ -94,7 +94,7 @@ NOTES.md has the finer rules, and the choices that were made where SPEC.md is si
 **Proved** of the code around it:
 - A `Company` has just the people, rules, departments and categories that it was given, and nobody in it has two posts on one day.
 - `decide` refuses a contract just when it names a person, department or category that the company doesn't list, or its value is too large to work out.
-- The report's first line is the verdict. So is the command's exit code, unless that's 3.
+- The report's first line is the verdict. Once the command has accepted its options, it exits with 0 only for a contract that `decide` authorized, and with 1 only for one that it found incomplete.
 
 **Where the proofs stop:**
 - They cover calls that return, and don't show that a call ends, how long it takes, or that it can't panic. Indexes, sums and the flow network's edges are checked as the program runs. No rule above rests on such a check.

@@ -62,6 +62,10 @@ fn main() -> u8 {
   }
 
   claim if run failed _ { result == 2 }
+  claim cli.read<Options> called
+  claim after cli.read<Options>(_, _, _, _, _) returned _ {
+    result == 2 or approval.decide returned _
+  }
 
   options = cli.read<Options>("signatures") catch e { return cli.report(e) }
   decision = run(options) catch e {
