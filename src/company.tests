@@ -44,3 +44,9 @@ test "a misspelling in a contract is refused" {
   )
   expect company.check_contract(purchase(1, [("x", 1)])) fails :unknown(:person, "x")
 }
+
+// Otherwise the second Rae could approve the first one's contract.
+test "a zero-width space doesn't make a second person" {
+  twin = person("rae\u{200b}", [post("sales", ["director"])])
+  expect company_of([twin], [general()]) fails staff.Problem.repeated_person("rae")
+}
