@@ -23,5 +23,5 @@
 - An approval that's dated after the day of the decision is listed as not counted, and isn't an error.
 - Each increase in a renewal's price is rounded up to a cent. A value above 2^63 - 1 cents is refused.
 - Groups are listed smaller first, and then by name. The search favors small groups, but a list that's cut short may leave out a smaller one than it shows.
-- Names have to match exactly. A person, department or category that the company doesn't list is refused, and so are two in one list that differ only in capitals or in spaces around them. A role that nobody holds is just vacant.
+- Names have to match exactly. A person, department or category that the company doesn't list is refused, and so are two in one list that differ only in capitals, in the kind or number of spaces, in invisible characters or in forms of a letter, such as ligatures. A role that nobody holds is just vacant.
 - A loop in the reporting lines on any day is refused, and so is standing in for oneself.

@@ -101,9 +101,9 @@ NOTES.md has the finer rules, and the choices that were made where SPEC.md is si
 - They start from the records once those have been read. Two different names are two people, or two departments.
 - The network flow that steers the search isn't proved, and isn't trusted. Its word that the places can't be filled is only taken if a proved check agrees, and otherwise the search goes on.
 
-**Only tested,** on random companies: that the groups are in order, with none listed twice and no name twice in one; that a list which says it's cut short really has more; that a loop in the reporting lines is refused, and sound records aren't; and that the check agrees with the flow, which keeps the search fast. A brute-force model also checks whole decisions, in case a claim misstates a rule.
+**Only tested,** on random companies: that the groups are in order, with none listed twice and no name twice in one; that a list which says it's cut short really has more; that a loop in the reporting lines is refused, and sound records aren't; that two spellings of one name are refused; and that the check agrees with the flow, which keeps the search fast. A brute-force model also checks whole decisions, in case a claim misstates a rule.
 
-**Only tested,** by examples: reading the files and options, refusing other bad input such as names that differ only in capitals, the day that the command decides for, and the rest of the report.
+**Only tested,** by examples: reading the files and options, refusing other bad input, the day that the command decides for, and the rest of the report.
 
 The claims are at the top of `decide`, in src/approval.stet, and `stet prove --list-claims` lists them. src/lemmas/ has the longer proofs.
 
