@@ -1,3 +1,4 @@
+import ./company { Records }
 import ./policy { Place, Way }
 import ./pricing { Costs, Renewals }
 import ./samples { company_of, january, one, person, post, purchase, rule, stand_in }
@@ -139,4 +140,27 @@ test "many separate teams are listed without trying each mix of their members" {
   ways = teams.map(team => Way { all_of: team.map(role => Place { role }) })
   found = suggested(company_of(people, [rule("any team", ways)]), purchase(1), 2, 30)
   expect found == Suggestions { groups: teams.sorted() }
+}
+
+// Without Lee, Fay would have to sign for him while Ivan signed for her.
+test "a stand-in who has a stand-in doesn't stall the search among other departments" {
+  departments: List<Name> = List.filled_by(6, number => "region {number}")
+  people = List.filled_by(120, n => person("manager {n}", [post(departments[n / 20], ["manager"])]))
+    + [
+      person("rae", [post("legal")]),
+      person("lee", [post("legal", ["manager"])]),
+      person("fay", [post("finance", ["manager"])], [stand_in("lee")]),
+      person("ivan", [post("finance")], [stand_in("fay")]),
+    ]
+
+  from_each = Way { all_of: [Place { role: "manager", count: 8 }], separate_departments: true }
+  company = Company.new(Records {
+    departments: departments + ["finance", "legal", "sales"],
+    categories: ["goods"],
+    people: Map.of_pairs(people),
+    rules: [rule("every department", [from_each])],
+  })
+
+  groups = suggested(company, purchase(1), 2).groups
+  expect groups.size == 10 and groups.all(group => group.size == 8 and group.has("lee"))
 }
