@@ -1,3 +1,4 @@
+import random
 import sim
 import ./names { Name }
 import ./policy { Headcount, Place }
@@ -93,17 +94,45 @@ fn fills_exactly(way: Way, chosen: [Signature]) -> Bool {
     and (department_count == chosen.size or not way.separate_departments)
 }
 
+fn has_fit_among(way: Way, candidates: [Signature]) -> Bool {
+  var subsets: List<List<Signature>> = [[]]
+  for candidate in candidates { subsets += subsets.map(subset => subset + [candidate]) }
+  subsets.any(subset => fills_exactly(way, subset))
+}
+
 test "a fit is found whenever some subset of the candidates is one" (separate_departments: Bool) {
   way = way_of(List.filled_by(1 + Sim.below(3), _ => 1 + Sim.below(2)), separate_departments)
   candidates = List.filled_by(Sim.below(11), _ => random_signature(way.all_of.size))
 
-  var subsets: List<List<Signature>> = [[]]
-  for candidate in candidates { subsets += subsets.map(subset => subset + [candidate]) }
-
   match fit(way, candidates) {
     some(chosen) => expect fills_exactly(way, chosen)
-    none => expect not subsets.any(subset => fills_exactly(way, subset))
+    none => expect not has_fit_among(way, candidates)
   }
+}
+
+// The crowd can fill its own places in a billion ways, so a search that tries them never ends.
+test "a crowd from other departments neither changes nor delays the answer for a few people" {
+  many = List.filled_by(90, i => signature(0, "extra {i}", "extra {i}", "region {i / 10}"))
+  var rng = random.new(1), fits = 0
+  for _ in 0..1000 {
+    var counts: List<Headcount> = List.filled_by(1 + rng.below(2), _ => 1 + rng.below(2))
+    few = List.filled_by(2 + rng.below(6), _ => {
+      holder = rng.below(6)
+      signature(rng.below(counts.size), "p{rng.below(6)}", "p{holder}", "d{holder % 4}")
+    })
+
+    is_possible = has_fit_among(way_of(counts, true), few)
+    fits += Int(is_possible)
+
+    counts[0] += 9
+    at = rng.below(many.size + 1)
+    match fit(way_of(counts, true), many[..at] + few + many[at..]) {
+      some(chosen) => expect fills_exactly(way_of(counts, true), chosen)
+      none => expect not is_possible
+    }
+  }
+
+  expect 200 < fits < 800
 }
 
 // Otherwise the search would still be right, but would try every combination.
