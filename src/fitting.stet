@@ -100,37 +100,37 @@ fn fill(
   none
 }
 
-// Returns the index of a promising candidate for the place with the fewest to spare, so that a dead
-// end shows early. Returns none if the places can't all be filled.
+// Returns the index of a promising candidate, or none if the places can't all be filled.
+//
+// A clash among the flow's picks is settled first. It may be a dead end, which would otherwise be
+// met again for each way of filling the other places.
 fn next_choice(needed: [Int], candidates: [Signature], separate_departments: Bool) -> Size? {
   proved require needed.any(count => count != 0)
   claim if result is none { not can_fill(needed, candidates, separate_departments) }
 
   // A fault in the flow can only slow the search down.
-  is_promising = match routing.outlook(needed, candidates, separate_departments) {
-    :promising(flags) => flags
+  picks = match routing.outlook(needed, candidates, separate_departments) {
+    :promising(indexes) => indexes
     :short(shortage) if shortage.is_real(needed, candidates, separate_departments) => return none
-    :short(_) => List.filled(candidates.size, false)
+    :short(_) => []
   }
 
-  var spare = needed.map(count => -count)
-  for candidate in candidates { spare[candidate.place] += 1 }
+  at = find_clash(picks.map(index => candidates[index]), separate_departments) else 0
+  if picks.get(at) is some(index) { return index }
 
-  var tightest: Int? = none
-  for place, count in needed {
-    invariant if tightest is some(open) { 0 <= open < place and needed[open] > 0 }
-    invariant if tightest is none {
-      every earlier in 0..place { needed[earlier] <= 0 }
+  open = try needed.find_where(count => count > 0)
+  candidates.find_where(candidate => candidate.place == open)
+}
+
+// Returns the index of a signature that clashes with an earlier one.
+fn find_clash(signatures: [Signature], separate_departments: Bool) -> Size? {
+  for index, signature in signatures {
+    if signatures[..index].any(earlier => clash(earlier, signature, separate_departments)) {
+      return index
     }
-
-    if count > 0 and spare[place] <= spare[tightest else place] { tightest = place }
   }
 
-  for index, candidate in candidates {
-    if candidate.place == tightest and is_promising[index] { return index }
-  }
-
-  candidates.find_where(candidate => candidate.place == tightest)
+  none
 }
 
 fn clash(a: Signature, b: Signature, separate_departments: Bool) -> Bool {

@@ -8,8 +8,13 @@ import graph { Network }
 import ./authority { Signature }
 import ./shortage { Bottleneck, Shortage }
 
-// Whether the flow goes each candidate's way, or else why the places can't all be filled.
-pub type Outlook = promising(List<Bool>) | short(Shortage)
+// The indexes of candidates that would fill the places if none of them clashed, or else why the
+// places can't all be filled.
+pub type Outlook = promising(List<Size>) | short(Shortage)
+
+// The numbers of the edges that choose a candidate. The first two are one edge, unless departments
+// have to differ.
+data Route { from_place: Size, to_holder: Size, to_signer: Size }
 
 // A department or a holder is two nodes, with one edge between them that limits it to one unit.
 type Node =
@@ -43,16 +48,33 @@ pub fn outlook(needed: [Int], candidates: [Signature], separate_departments: Boo
     _ = builder.edge(:source, :place(place), capacity: u32(count))
   }
 
-  var first_edges = List<Size>()
+  var routes = List<Route>()
   for index, candidate in candidates {
-    first_edges.push(builder.add_route(candidate, u32(index), separate_departments))
+    routes.push(builder.add_route(candidate, u32(index), separate_departments))
   }
 
   network = Network.from_edges(builder.nodes.size, builder.edges.keys())
     else panic("every edge joins two of the builder's nodes")
   flow = network.min_cost_flow(source, sink, builder.capacities, builder.costs, needed.sum())
   if flow.total < needed.sum() { return :short(builder.shortage(flow.is_source_side)) }
-  :promising(first_edges.map(edge => flow.edge_flows[edge] > 0))
+  :promising(pick(routes, flow.edge_flows))
+}
+
+// Returns a route for each unit of flow. A unit may start on one route and end on another, and then
+// this takes the earliest that starts as it does.
+fn pick(routes: [Route], edge_flows: [u32]) -> List<Size> {
+  var picks = Map<Size, Size>()
+  for index, route in routes {
+    if [route.from_place, route.to_holder, route.to_signer].all(edge => edge_flows[edge] > 0) {
+      _ = picks.get_or_insert(route.from_place, index)
+    }
+  }
+
+  for index, route in routes {
+    if edge_flows[route.from_place] > 0 { _ = picks.get_or_insert(route.from_place, index) }
+  }
+
+  picks.values()
 }
 
 // The places that could take more flow are short, and the full edges that lead on from them are
@@ -78,24 +100,30 @@ fn Node.bottleneck(self) -> Bottleneck? {
   }
 }
 
-// Adds the edges from a candidate's place to the sink, and returns the first of them.
+// Adds the edges from a candidate's place to the sink.
 fn Builder.add_route(
   edit self,
   candidate: Signature,
   cost: u32,
   separate_departments: Bool,
-) -> Size {
+) -> Route {
   from candidate
 
   Signature { place, signer, holder, department, .. } = candidate
   _ = @edge(:into_holder(holder), :out_of_holder(holder))
-  _ = @edge(:out_of_holder(holder), :signer(signer))
+  to_signer = @edge(:out_of_holder(holder), :signer(signer), cost)
   _ = @edge(:signer(signer), :sink)
-  if not separate_departments { return @edge(:place(place), :into_holder(holder), cost) }
+  if not separate_departments {
+    to_holder = @edge(:place(place), :into_holder(holder), cost)
+    return Route { from_place: to_holder, to_holder, to_signer }
+  }
 
   _ = @edge(:into_department(department), :out_of_department(department))
-  _ = @edge(:out_of_department(department), :into_holder(holder))
-  @edge(:place(place), :into_department(department), cost)
+  Route {
+    from_place: @edge(:place(place), :into_department(department), cost),
+    to_holder: @edge(:out_of_department(department), :into_holder(holder), cost),
+    to_signer,
+  }
 }
 
 // Returns the edge's number, and adds the edge if it's new.
