@@ -164,3 +164,11 @@ test "a stand-in who has a stand-in doesn't stall the search among other departm
   groups = suggested(company, purchase(1), 2).groups
   expect groups.size == 10 and groups.all(group => group.size == 8 and group.has("lee"))
 }
+
+test "a majority of 3,000 members is counted without a long wait" {
+  members = List.filled_by(3000, n => person("member {n}", [post("sales", ["member"])]))
+  majority = Way { all_of: [Place { role: "member", count: 1501 }] }
+  company = company_of(members, [rule("vote", [majority])])
+  contract = purchase(1, members.map(((name, _)) => (name[..], 1)))
+  expect decide(company, contract, january(2)).verdict is :authorized
+}
