@@ -143,3 +143,18 @@ test "each shortage that the flow reports passes the check" (separate_department
     expect shortage.is_real(needed, candidates, separate_departments)
   }
 }
+
+// Finding each signature afresh takes hundreds of times as long.
+test "large quorums of any shape are filled in one go" {
+  var rng = random.new(1)
+  for _ in 0..10 {
+    counts: List<Headcount> = List.filled_by(1 + rng.below(3), _ => 100 + rng.below(100))
+    way = way_of(counts, separate_departments: rng.below(2) == 0)
+    candidates = List.filled_by(2 * counts.sum(), i => {
+      signer = if rng.below(5) == 0 { "deputy {i}" } else { "p{i}" }
+      signature(rng.below(counts.size), signer, "p{i}", "d{i / 4 * 3 + i % 3}")
+    })
+
+    expect fit(way, candidates) is some(chosen) and fills_exactly(way, chosen)
+  }
+}
