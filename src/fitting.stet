@@ -79,12 +79,20 @@ fn fill(
 
   if needed.all(count => count == 0) { return [] }
 
-  while next_choice(needed, candidates, separate_departments) is some(index) {
+  loop {
     // Dropping the candidates that led nowhere hasn't lost a fit.
     invariant if can_fill(needed, old candidates, separate_departments) {
       can_fill(needed, candidates, separate_departments)
     }
 
+    picks = try promising(needed, candidates, separate_departments)
+    chosen = picks.map(pick => candidates[pick])
+    clashing = find_clash(chosen, separate_departments)
+    if clashing is none and has_counts(needed, chosen) { return chosen }
+
+    // A clash is settled first. It may be a dead end, which would otherwise be met again for each
+    // way of filling the other places.
+    index = picks[clashing else 0]
     spec before = candidates
 
     // If no fit has this signature, the later passes needn't try it again in another order.
@@ -96,34 +104,39 @@ fn fill(
     if fill(still_needed, rest, separate_departments) is some(others) { return others + [choice] }
     proof dead_end_is_spare(needed, before, separate_departments, index, still_needed, tried)
   }
-
-  none
 }
 
-// Returns the index of a promising candidate, or none if the places can't all be filled.
-//
-// A clash among the flow's picks is settled first. It may be a dead end, which would otherwise be
-// met again for each way of filling the other places.
-fn next_choice(needed: [Int], candidates: [Signature], separate_departments: Bool) -> Size? {
+// Returns the indexes of one or more promising candidates, or none if the places can't all be
+// filled.
+fn promising(needed: [Int], candidates: [Signature], separate_departments: Bool) -> List<Size>? {
   proved require needed.any(count => count != 0)
   claim if result is none { not can_fill(needed, candidates, separate_departments) }
 
   // A fault in the flow can only slow the search down.
-  picks = match routing.outlook(needed, candidates, separate_departments) {
-    :promising(indexes) => indexes
-    :short(shortage) if shortage.is_real(needed, candidates, separate_departments) => return none
-    :short(_) => []
+  match routing.outlook(needed, candidates, separate_departments) {
+    :promising(picks) => picks
+    :short(shortage) if shortage.is_real(needed, candidates, separate_departments) => none
+    :short(_) => {
+      open = try needed.find_where(count => count > 0)
+      [try candidates.find_where(candidate => candidate.place == open)]
+    }
+  }
+}
+
+fn has_counts(needed: [Int], chosen: [Signature]) -> Bool {
+  claim result == every place, count in needed { count_for(place, chosen) == count }
+
+  for place, count in needed {
+    if chosen.count(signature => signature.place == place) != count { return false }
   }
 
-  at = find_clash(picks.map(index => candidates[index]), separate_departments) else 0
-  if picks.get(at) is some(index) { return index }
-
-  open = try needed.find_where(count => count > 0)
-  candidates.find_where(candidate => candidate.place == open)
+  true
 }
 
 // Returns the index of a signature that clashes with an earlier one.
 fn find_clash(signatures: [Signature], separate_departments: Bool) -> Size? {
+  claim if result is none { are_all_apart(signatures, separate_departments) }
+
   for index, signature in signatures {
     if signatures[..index].any(earlier => clash(earlier, signature, separate_departments)) {
       return index
