@@ -172,3 +172,22 @@ test "a majority of 3,000 members is counted without a long wait" {
   contract = purchase(1, members.map(((name, _)) => (name[..], 1)))
   expect decide(company, contract, january(2)).verdict is :authorized
 }
+
+// A company where any one whole team may approve. Each member is a manager too.
+fn company_with_teams(teams: [Group], other_rules: [Rule]) -> Company {
+  people =
+    teams.flat_map(team => team.map(role => person(role, [post("sales", [role, "manager"])])))
+  company_of(people, [rule("any team", teams.map(whole_team))] + other_rules)
+}
+
+fn whole_team(team: Group) -> Way { Way { all_of: team.map(role => Place { role }) } }
+
+fn team_of(number: Int, size: Size) -> Group {
+  List.filled_by(size, seat => "team {number} seat {seat}")
+}
+
+test "teams are listed as quickly when another rule could use any of their members" {
+  teams = List.filled_by(12, number => team_of(number, 4))
+  company = company_with_teams(teams, [rule("any manager", [one("manager")])])
+  expect suggested(company, purchase(1), 2, 12) == Suggestions { groups: teams.sorted() }
+}
