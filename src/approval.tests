@@ -1,5 +1,6 @@
+import random { Rng }
 import ./company { Records }
-import ./policy { Place, Way }
+import ./policy { Place, Way, Ways }
 import ./pricing { Costs, Renewals }
 import ./samples { company_of, january, one, person, post, purchase, rule, stand_in }
 
@@ -177,10 +178,10 @@ test "a majority of 3,000 members is counted without a long wait" {
 fn company_with_teams(teams: [Group], other_rules: [Rule]) -> Company {
   people =
     teams.flat_map(team => team.map(role => person(role, [post("sales", [role, "manager"])])))
-  company_of(people, [rule("any team", teams.map(whole_team))] + other_rules)
+  company_of(people, [rule("any team", teams.map(team => whole_team(team)))] + other_rules)
 }
 
-fn whole_team(team: Group) -> Way { Way { all_of: team.map(role => Place { role }) } }
+fn whole_team(team: [Name]) -> Way { Way { all_of: team.map(role => Place { role }) } }
 
 fn team_of(number: Int, size: Size) -> Group {
   List.filled_by(size, seat => "team {number} seat {seat}")
@@ -190,4 +191,24 @@ test "teams are listed as quickly when another rule could use any of their membe
   teams = List.filled_by(12, number => team_of(number, 4))
   company = company_with_teams(teams, [rule("any manager", [one("manager")])])
   expect suggested(company, purchase(1), 2, 12) == Suggestions { groups: teams.sorted() }
+}
+
+// Returns ways of which each of these teams, of three or more, meets one.
+fn met_by_any_of(edit rng: Rng, teams: [Group]) -> Ways {
+  managers = Way { all_of: [Place { role: "manager", count: 1 + rng.below(3) }] }
+  match rng.below(4) {
+    0 => [managers]
+    1 => [one("director"), managers]
+    2 => [whole_team(teams[0]), managers]
+    else => teams.reversed().map(team => whole_team(team[1..]))
+  }
+}
+
+test "rules that every team meets anyway neither change nor delay the list of teams" {
+  var rng = random.new(each(0..20))
+  teams = List.filled_by(7 + rng.below(4), number => team_of(number, 3 + rng.below(3)))
+  other_rules =
+    List.filled_by(1 + rng.below(2), n => rule("rule {n}", met_by_any_of(edit rng, teams)))
+  found = suggested(company_with_teams(teams, other_rules), purchase(1), 2)
+  expect found == Suggestions { groups: teams.sorted_by(team => (team.size, team)) }
 }
