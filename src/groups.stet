@@ -38,8 +38,15 @@ type Search {
 }
   claim every need in @needs { is_stocked(@case, @signed, @today, need) }
 
-// The groups that have all of `kept` and none of `excluded` are found in this branch or below it.
-data Branch { group: Group, excluded: List<Name>, kept: List<Name> }
+// For the indexes of some needs, the index of the one pool that's to meet each.
+type Pins = Map<Int, Size>
+
+// The most joint ways of one rule that are searched together. It only affects speed.
+const max_mixed_ways = 3
+
+// The groups that have all of `kept` and none of `excluded`, and that fill the pinned pools, are
+// found in this branch or below it.
+data Branch { group: Group, excluded: List<Name>, kept: List<Name>, pins: Pins }
 
 pub fn approvals_by(group: [Name], day: Date) -> List<Approval> {
   group.map(signer => Approval { signer, day })
@@ -89,14 +96,17 @@ pub fn suggest(
   }
 
   proof minimal_groups_stand_for_all(search)
+  pins: Pins = Map()
   prove every group: Group {
-    is_sought(search, group, [], []) == is_minimal(search, group)
+    is_sought(search, group, [], [], pins) == is_minimal(search, group)
+  } by {
+    no_pins_no_limit(search, group, pins)
   }
 
-  first = search.propose(excluded: [], kept: []) else return Suggestions {}
-  var branches: List<Branch> = [Branch { group: first, excluded: [], kept: [] }]
+  first = search.propose(excluded: [], kept: [], pins) else return Suggestions {}
+  var branches: List<Branch> = [Branch { group: first, excluded: [], kept: [], pins }]
   var found = Set<Group>(), has_more = false
-  while not has_more and branches.find_min_by(branch => branch.group.size) is some(index) {
+  while not has_more and next_branch(branches, found) is some(index) {
     invariant every branch in branches { is_minimal(search, branch.group) }
     invariant every group in found { is_minimal(search, group) }
 
@@ -133,6 +143,11 @@ pub fn suggest(
   }
 
   Suggestions { groups, has_more }
+}
+
+// Small groups come first, and then new ones, which bring the search nearer to its limit.
+fn next_branch(branches: [Branch], found: Set<Group>) -> Size? {
+  branches.find_min_by(branch => (branch.group.size, found.has(branch.group)))
 }
 
 fn Search.new(case: Case, findings: [Finding], signed: [Approval], today: Date) -> Search {
@@ -188,7 +203,55 @@ fn Pool.new(case: Case, way: Way, signed: [Approval], everyone: [Approval]) -> P
 fn Search.split(self, branch: Branch) -> List<Branch> {
   claim every child in result { is_minimal(self, child.group) }
   claim every other: Group {
-    if is_sought(self, other, branch.excluded, branch.kept) {
+    if is_sought(self, other, branch.excluded, branch.kept, branch.pins) {
+      is_within(branch.group, other) or lead_to(self, result, other)
+    }
+  }
+
+  index = @need_to_pin(branch.pins) else return @leave_out_each(branch, branch.pins)
+  var children = List<Branch>()
+  for at in 0..@needs[index].pools.size {
+    invariant every child in children { is_minimal(self, child.group) }
+    invariant every other: Group {
+      if is_sought(self, other, branch.excluded, branch.kept, branch.pins)
+          and (any pool in @needs[index].pools[..at] { serves(pool, other) }) {
+        is_within(branch.group, other) or lead_to(self, children, other)
+      }
+    }
+
+    var pins = copy branch.pins
+    pins[index] = at
+    proof pin_keeps_group(self, branch, index, at, pins)
+    children.append(@leave_out_each(branch, pins))
+  }
+
+  proof some_pool_serves(self, branch, index)
+  children
+}
+
+// Leaving out members makes a branch for each mix of them, with one from each joint way of a rule.
+// Past a few such ways, it's cheaper to search each way by itself. This returns the index of the
+// need that has the most, among those that aren't pinned yet.
+fn Search.need_to_pin(self, pins: Pins) -> Size? {
+  claim if result is some(index) { index < @needs.size }
+
+  counts = List.filled_by(@needs.size, index => {
+    @needs[index].open_pools(pins.get(index)).count(pool => pool.way.is_joint())
+  })
+
+  most = try counts.find_max_by(count => count)
+  if counts[most] > max_mixed_ways { most } else { none }
+}
+
+fn Need.open_pools(self, pin: Size?) -> [Pool] {
+  at = pin else return @pools
+  @pools[at..at + 1]
+}
+
+fn Search.leave_out_each(self, branch: Branch, pins: Pins) -> List<Branch> {
+  claim every child in result { is_minimal(self, child.group) }
+  claim every other: Group {
+    if is_sought(self, other, branch.excluded, branch.kept, pins) {
       is_within(branch.group, other) or lead_to(self, result, other)
     }
   }
@@ -196,7 +259,7 @@ fn Search.split(self, branch: Branch) -> List<Branch> {
   var children = List<Branch>(), kept = copy branch.kept
   for member in branch.group {
     invariant every other: Group {
-      if is_sought(self, other, branch.excluded, branch.kept) {
+      if is_sought(self, other, branch.excluded, branch.kept, pins) {
         is_within(kept, other) or lead_to(self, children, other)
       }
     }
@@ -204,40 +267,46 @@ fn Search.split(self, branch: Branch) -> List<Branch> {
     if kept.has(member) { continue }
     excluded = branch.excluded + [member]
     prove every other: Group {
-      if is_sought(self, other, branch.excluded, branch.kept) and is_within(kept, other) {
-        other.has(member) or is_sought(self, other, excluded, kept)
+      if is_sought(self, other, branch.excluded, branch.kept, pins) and is_within(kept, other) {
+        other.has(member) or is_sought(self, other, excluded, kept, pins)
       }
     }
 
-    if @propose(excluded, kept) is some(group) { children.push(Branch { group, excluded, kept }) }
+    if @propose(excluded, kept, pins) is some(group) {
+      children.push(Branch { group, excluded, kept, pins })
+    }
+
     kept.push(member)
   }
 
   children
 }
 
-// Returns a group that has none of `excluded`. For each need it takes the way that adds the fewest
-// people, which tends to give the smallest group, but doesn't always.
+// Returns a group that has none of `excluded`. For each need it takes the open way that adds the
+// fewest people, which tends to give the smallest group, but doesn't always.
 //
-// Returns none if there's no such group, or none could have a use for all of `kept`. Without that
-// second test, a rule with many ways would have a branch for each mix of their members.
-fn Search.propose(self, excluded: [Name], kept: [Name]) -> Group? {
+// Returns none if there's no such group, or none could have a use for all of `kept`.
+fn Search.propose(self, excluded: [Name], kept: [Name], pins: Pins) -> Group? {
   claim if result is some(group) { is_minimal(self, group) }
   claim if result is none {
-    every other: Group { not is_sought(self, other, excluded, kept) }
+    every other: Group { not is_sought(self, other, excluded, kept, pins) }
   }
 
   var group = List<Name>(), idle = copy kept
   for done, need in @needs {
     invariant every met in @needs[..done] { is_met_with(@case, met.rule, @signed, group, @today) }
-    invariant every met in @needs[..done] { can_do_without(met.pools, excluded, idle) }
+    invariant every index in 0..done {
+      can_do_without(pools_for(self, index, pins), excluded, idle)
+    }
 
     spec was_idle = idle
     var choices = List<List<Name>>()
-    for tried, pool in need.pools {
-      invariant is_within(idle, was_idle) and can_do_without(need.pools[..tried], excluded, idle)
+    pools = need.open_pools(pins.get(done))
+    prove identical(pools, pools_for(self, done, pins))
+    for tried, pool in pools {
+      invariant is_within(idle, was_idle) and can_do_without(pools[..tried], excluded, idle)
       invariant if choices.is_empty() {
-        every earlier in need.pools[..tried] { is_ruled_out(earlier, excluded) }
+        every earlier in pools[..tried] { is_ruled_out(earlier, excluded) }
       }
 
       invariant every people in choices {
@@ -248,7 +317,7 @@ fn Search.propose(self, excluded: [Name], kept: [Name]) -> Group? {
       idle.retain(name => not pool.helpers.has(name))
     }
 
-    proof no_pool_no_group(self, need, excluded, kept)
+    proof no_pool_no_group(self, done, excluded, kept, pins)
     best = try choices.min_by(people => (people.size, -people.sum(name => @usefulness[name])))
     prove every met in @needs[..done] {
       is_met_with(@case, met.rule, @signed, group + best, @today)
@@ -259,7 +328,7 @@ fn Search.propose(self, excluded: [Name], kept: [Name]) -> Group? {
     group.extend(best)
   }
 
-  proof idle_member_no_group(self, excluded, kept, idle)
+  proof idle_member_no_group(self, excluded, kept, pins, idle)
   if not idle.is_empty() { return none }
 
   // Someone who was added for a later need may have made an earlier member unnecessary.
@@ -435,14 +504,39 @@ spec fn avoids(group: [Name], excluded: [Name]) -> Bool {
   every name in excluded { not group.has(name) }
 }
 
-// The group is one that a branch with these `excluded` and `kept` has to lead to.
-spec fn is_sought(search: Search, group: [Name], excluded: [Name], kept: [Name]) -> Bool {
+// The pools that may be used to meet a need.
+spec fn pools_for(search: Search, index: Int, pins: Pins) -> [Pool] {
+  need = search.needs.get(index) else return []
+  at = pins.get(index) else return need.pools
+  if at < need.pools.size { need.pools[at..at + 1] } else { [] }
+}
+
+spec fn follows(search: Search, group: [Name], pins: Pins) -> Bool {
   opaque
-  is_minimal(search, group) and avoids(group, excluded) and is_within(kept, group)
+  every index in 0..search.needs.size {
+    any pool in pools_for(search, index, pins) { serves(pool, group) }
+  }
+}
+
+// The group is one that a branch with these `excluded`, `kept` and `pins` has to lead to.
+spec fn is_sought(
+  search: Search,
+  group: [Name],
+  excluded: [Name],
+  kept: [Name],
+  pins: Pins,
+) -> Bool {
+  opaque
+  is_minimal(search, group)
+    and avoids(group, excluded)
+    and is_within(kept, group)
+    and follows(search, group, pins)
 }
 
 spec fn lead_to(search: Search, branches: [Branch], group: [Name]) -> Bool {
-  any branch in branches { is_sought(search, group, branch.excluded, branch.kept) }
+  any branch in branches {
+    is_sought(search, group, branch.excluded, branch.kept, branch.pins)
+  }
 }
 
 spec fn is_reordered(before: Pool, after: Pool) -> Bool {

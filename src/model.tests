@@ -307,6 +307,17 @@ test "the whole decision agrees with the model" (seed: u64) {
   _ = compare(random_world(edit rng), limit: 1 + rng.below(8))
 }
 
+// The search for groups takes such a rule's ways one at a time.
+test "it agrees when rules have many ways" (seed: u64) {
+  var rng = random.new(seed)
+  var world = random_world(edit rng)
+  for edit rule in world.rules {
+    for _ in 0..4 { rule.any_of.push(random_way(edit rng)) }
+  }
+
+  _ = compare(world, limit: 1 + rng.below(30))
+}
+
 test "a fixed run of companies agrees too, and has every kind of outcome" {
   set_time_limit(120s)
 

@@ -19,6 +19,8 @@ pub type Ways = List<Way> where it.size > 0, "can't be empty"
 // One way to meet a rule: a joint approval, in which every place has to be filled.
 pub data Way is Json { all_of: Places, separate_departments: Bool = false }
 
+pub fn Way.is_joint(self) -> Bool { @all_of.size > 1 or @all_of.any(place => place.count > 1) }
+
 // A way with no places would authorize a contract that nobody had signed.
 pub type Places = List<Place> where it.size > 0, "can't be empty"
 

@@ -86,46 +86,104 @@ proof fn met_by_a_pool(search: Search, need: Need, group: [Name]) {
   }
 }
 
-proof fn no_pool_no_group(search: Search, need: Need, excluded: [Name], kept: [Name]) {
-  require any each in search.needs { identical(each, need) }
-  require is_stocked(search.case, search.signed, search.today, need)
-  claim if every pool in need.pools { is_ruled_out(pool, excluded) } {
-    every group: Group { not is_sought(search, group, excluded, kept) }
+proof fn no_pins_no_limit(search: Search, group: [Name], pins: Pins) {
+  require every need in search.needs { is_stocked(search.case, search.signed, search.today, need) }
+  require pins.is_empty()
+  claim if is_minimal(search, group) { follows(search, group, pins) }
+
+  if suffices(search, group) {
+    prove every index in 0..search.needs.size {
+      any pool in pools_for(search, index, pins) { serves(pool, group) }
+    } by {
+      met_by_a_pool(search, search.needs[index], group)
+    }
+  }
+}
+
+proof fn some_pool_serves(search: Search, branch: Branch, index: Size) {
+  require index < search.needs.size
+  claim every group: Group {
+    if is_sought(search, group, branch.excluded, branch.kept, branch.pins) {
+      any pool in search.needs[index].pools { serves(pool, group) }
+    }
   }
 
   prove every group: Group {
-    if suffices(search, group) {
-      any pool in need.pools { serves(pool, group) }
+    if follows(search, group, branch.pins) {
+      any pool in pools_for(search, index, branch.pins) { serves(pool, group) }
     }
-  } by {
-    met_by_a_pool(search, need, group)
+  }
+}
+
+proof fn pin_keeps_group(search: Search, branch: Branch, index: Size, at: Size, pins: Pins) {
+  require index < search.needs.size, at < search.needs[index].pools.size
+  require every other: Int {
+    pins.get(other) == if other == index { at } else { branch.pins.get(other) }
+  }
+
+  claim every group: Group {
+    if is_sought(search, group, branch.excluded, branch.kept, branch.pins)
+        and serves(search.needs[index].pools[at], group) {
+      is_sought(search, group, branch.excluded, branch.kept, pins)
+    }
+  }
+
+  prove every group: Group {
+    if follows(search, group, branch.pins) and serves(search.needs[index].pools[at], group) {
+      follows(search, group, pins)
+    }
+  }
+}
+
+proof fn no_pool_no_group(search: Search, index: Size, excluded: [Name], kept: [Name], pins: Pins) {
+  require index < search.needs.size
+  claim if every pool in pools_for(search, index, pins) { is_ruled_out(pool, excluded) } {
+    every group: Group { not is_sought(search, group, excluded, kept, pins) }
+  }
+
+  prove every group: Group {
+    if follows(search, group, pins) {
+      any pool in pools_for(search, index, pins) { serves(pool, group) }
+    }
   }
 }
 
 // A group that has an idle member would be enough without them.
-proof fn idle_member_no_group(search: Search, excluded: [Name], kept: [Name], idle: [Name]) {
+proof fn idle_member_no_group(
+  search: Search,
+  excluded: [Name],
+  kept: [Name],
+  pins: Pins,
+  idle: [Name],
+) {
   require every need in search.needs { is_stocked(search.case, search.signed, search.today, need) }
   require is_within(idle, kept),
-    every need in search.needs { can_do_without(need.pools, excluded, idle) }
+    every index in 0..search.needs.size {
+      can_do_without(pools_for(search, index, pins), excluded, idle)
+    }
+
   claim if idle.size > 0 {
-    every group: Group { not is_sought(search, group, excluded, kept) }
+    every group: Group { not is_sought(search, group, excluded, kept, pins) }
   }
 
   if idle.first() is some(member) {
     prove every group: Group {
-      if suffices(search, group) and avoids(group, excluded) {
+      if follows(search, group, pins) and avoids(group, excluded) {
         not is_needed(search, group, member)
       }
     } by {
-      prove every need in search.needs {
+      prove every index, need in search.needs {
         is_met_with(search.case, need.rule, search.signed, all_but(group, member), search.today)
       } by {
-        met_by_a_pool(search, need, group)
-        prove every pool in need.pools {
+        prove any pool in pools_for(search, index, pins) { serves(pool, group) }
+        prove every pool in pools_for(search, index, pins) {
           if serves(pool, group) { serves(pool, all_but(group, member)) }
         } by {
           only_helpers_serve(pool, group, member)
         }
+
+        prove any pool in need.pools { serves(pool, all_but(group, member)) }
+        met_by_a_pool(search, need, all_but(group, member))
       }
     }
   }
