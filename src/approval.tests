@@ -212,3 +212,21 @@ test "rules that every team meets anyway neither change nor delay the list of te
   found = suggested(company_with_teams(teams, other_rules), purchase(1), 2)
   expect found == Suggestions { groups: teams.sorted_by(team => (team.size, team)) }
 }
+
+// Each manager can fill one place, in person or through a deputy, so there's one too few.
+test "a large approval that's one short is decided when everyone acts up a level" {
+  people = List.filled_by(20, n => n).flat_map(n => [
+    person("director {n}", [post("sales", ["director"])]),
+    person("manager {n}", [post("sales", ["manager"])], [stand_in("director {n}")]),
+    person("deputy {n}", [post("sales")], [stand_in("manager {n}")]),
+  ])
+
+  both = Way {
+    all_of: [Place { role: "director", count: 10 }, Place { role: "manager", count: 11 }],
+  }
+
+  signers = people.filter(((name, _)) => not name.starts_with("director"))
+  contract = purchase(1, signers.map(((name, _)) => (name[..], 1)))
+  groups = suggested(company_of(people, [rule("both", [both])]), contract, 2).groups
+  expect groups.size == 10 and groups.all(group => group is [name] and name.starts_with("director"))
+}
