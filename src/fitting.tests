@@ -144,6 +144,30 @@ test "each shortage that the flow reports passes the check" (separate_department
   }
 }
 
+// A stand-in for someone who has signed adds nobody, so the most that can be filled is known.
+test "many chains of stand-ins fill no more places than their links, and soon say so" {
+  var rng = random.new(each(0..20))
+  separate_departments = rng.below(2) == 0
+  var counts: List<Headcount> = [1, 1, 1], candidates = List<Signature>()
+  for place in 0..3 {
+    candidates.push(signature(place, "own {place}", "own {place}", "{place}"))
+  }
+
+  for chain in 0..30 {
+    candidates.push(signature(rng.below(3), "p{chain}-0", "away {chain}", "away {chain}"))
+    for link in 0..1 + rng.below(3) {
+      place = rng.below(3)
+      holder = "p{chain}-{link}"
+      counts[place] += 1
+      candidates.push(signature(place, "p{chain}-{link + 1}", holder, holder))
+      candidates.push(signature(place, holder, holder, holder))
+    }
+  }
+
+  counts[rng.below(3)] += 1
+  expect fit(way_of(counts, separate_departments), candidates) is none
+}
+
 // Finding each signature afresh takes hundreds of times as long.
 test "large quorums of any shape are filled in one go" {
   var rng = random.new(1)
