@@ -34,26 +34,24 @@ Sam has signed, and also stands in for Fay, but can't be both managers. Lee sign
 
 ## The library
 
-Check a company's records once with `Company.new`, and call `approval.decide` for each contract. The library uses no files and no clock. In a module in src/:
+Add it to your project with `stet add DIR acme/signatures`, where DIR is this folder and `acme` is any scope you like. Check a company's records once with `Company.new`, and call `decide` for each contract. The library uses no files and no clock.
 
 ```stet
 import json
 import time { Date }
-import ./approval
-import ./company { Company, Records }
-import ./contract { Contract }
+import acme/signatures { Company, Contract, Records }
 
 pub fn who_to_ask(company_json: Str, contract_json: Str, today: Date) -> Text {
   company = Company.new(json.decode_strict<Records>(company_json))
   contract = json.decode_strict<Contract>(contract_json)
-  match approval.decide(company, contract, today).verdict {
+  match signatures.decide(company, contract, today).verdict {
     :authorized => "nobody: it's authorized"
     :incomplete(suggestions) => suggestions.groups.first()?.join(" and ") else "nobody can approve it"
   }
 }
 ```
 
-A decision also has the value, who filled each place of each rule, and the approvals that didn't count.
+A decision also has the value, who filled each place of each rule, and the approvals that didn't count. signatures.stet lists the types.
 
 ## The input
 
@@ -81,7 +79,7 @@ NOTES.md has the finer rules, and the choices that were made where SPEC.md is si
 
 ## What's proved, and what's only tested
 
-**Proved,** for every decision that `approval.decide` returns:
+**Proved,** for every decision that `decide` returns:
 - The value is all that the contract can cost, to the cent. It's unlimited just when paid renewals have no end.
 - The rules that it reports are exactly those that apply. Each is shown as met just when the signers can be arranged to fill all the places of one of its ways, by approvals that aren't dated after the day of the decision.
 - It's authorized just when every rule that it reports is shown as met, and one of them isn't extra.

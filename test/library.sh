@@ -11,7 +11,10 @@ stet add "$here/.." acme/signatures
 cat > src/main.stet <<'END'
 import json
 import time { Date }
-import acme/signatures { Company, Contract, Records }
+import acme/signatures { Company, Contract, Costs, Records, Renewals }
+
+const demo_company: Str = embed "company.json"
+const demo_contract: Str = embed "contract.json"
 
 fn who_to_ask(company_json: Str, contract_json: Str, today: Date) -> Text {
   company = Company.new(json.decode_strict<Records>(company_json))
@@ -24,10 +27,18 @@ fn who_to_ask(company_json: Str, contract_json: Str, today: Date) -> Text {
 
 fn main() {
   today = Date.of(2027, 1, 6) else panic("that's a date")
-  Console.print(who_to_ask(embed "company.json", embed "contract.json", today))
+  Console.print(who_to_ask(demo_company, demo_contract, today))
+
+  // A contract can be written in code too, and a refusal can be told apart.
+  company = Company.new(json.decode_strict<Records>(demo_company))
+  costs = Costs { first_term: 1, renewals: Renewals { price: 1, increase_percent: 2.5, times: 2 } }
+  contract = Contract { category: "goods", department: "Sales", requester: "Zed", costs }
+  _ = signatures.decide(company, contract, today) catch signatures.Problem(problem) {
+    Console.print("{problem}")
+  }
 }
 END
 
 cp "$here/../demo/company.json" "$here/../demo/contract.json" src
-answer=$(stet run src/main.stet)
-[ "$answer" = "Dora and Lee" ] || { echo "expected Dora and Lee, but got: $answer"; exit 1; }
+stet run src/main.stet > out
+printf 'Dora and Lee\nthe company lists no person called Zed\n' | diff - out
