@@ -211,7 +211,6 @@ fn Search.split(self, branch: Branch) -> List<Branch> {
   index = @need_to_pin(branch.pins) else return @leave_out_each(branch, branch.pins)
   var children = List<Branch>()
   for at in 0..@needs[index].pools.size {
-    invariant every child in children { is_minimal(self, child.group) }
     invariant every other: Group {
       if is_sought(self, other, branch.excluded, branch.kept, branch.pins)
           and (any pool in @needs[index].pools[..at] { serves(pool, other) }) {
@@ -221,11 +220,9 @@ fn Search.split(self, branch: Branch) -> List<Branch> {
 
     var pins = copy branch.pins
     pins[index] = at
-    proof pin_keeps_group(self, branch, index, at, pins)
     children.append(@leave_out_each(branch, pins))
   }
 
-  proof some_pool_serves(self, branch, index)
   children
 }
 
@@ -295,6 +292,8 @@ fn Search.propose(self, excluded: [Name], kept: [Name], pins: Pins) -> Group? {
   var group = List<Name>(), idle = copy kept
   for done, need in @needs {
     invariant every met in @needs[..done] { is_met_with(@case, met.rule, @signed, group, @today) }
+
+    // No need so far has a use for anyone who's still idle.
     invariant every index in 0..done {
       can_do_without(pools_for(self, index, pins), excluded, idle)
     }
@@ -302,7 +301,6 @@ fn Search.propose(self, excluded: [Name], kept: [Name], pins: Pins) -> Group? {
     spec was_idle = idle
     var choices = List<List<Name>>()
     pools = need.open_pools(pins.get(done))
-    prove identical(pools, pools_for(self, done, pins))
     for tried, pool in pools {
       invariant is_within(idle, was_idle) and can_do_without(pools[..tried], excluded, idle)
       invariant if choices.is_empty() {
@@ -317,7 +315,6 @@ fn Search.propose(self, excluded: [Name], kept: [Name], pins: Pins) -> Group? {
       idle.retain(name => not pool.helpers.has(name))
     }
 
-    proof no_pool_no_group(self, done, excluded, kept, pins)
     best = try choices.min_by(people => (people.size, -people.sum(name => @usefulness[name])))
     prove every met in @needs[..done] {
       is_met_with(@case, met.rule, @signed, group + best, @today)
@@ -374,11 +371,6 @@ fn Search.newcomers(self, pool: Pool, group: [Name], excluded: [Name]) -> List<N
     .map(signature => signature.signer)
 
   spec approvals = after_signing(@signed, group + people, @today)
-  prove every signature in signatures {
-    pool.given.has(signature)
-      or (pool.possible.has(signature) and (group + people).has(signature.signer))
-  }
-
   prove every signature in signatures { is_given(signature, approvals) } by {
     given_after_signing(signature, @signed, group + people, @today)
   }

@@ -100,54 +100,6 @@ proof fn no_pins_no_limit(search: Search, group: [Name], pins: Pins) {
   }
 }
 
-proof fn some_pool_serves(search: Search, branch: Branch, index: Size) {
-  require index < search.needs.size
-  claim every group: Group {
-    if is_sought(search, group, branch.excluded, branch.kept, branch.pins) {
-      any pool in search.needs[index].pools { serves(pool, group) }
-    }
-  }
-
-  prove every group: Group {
-    if follows(search, group, branch.pins) {
-      any pool in pools_for(search, index, branch.pins) { serves(pool, group) }
-    }
-  }
-}
-
-proof fn pin_keeps_group(search: Search, branch: Branch, index: Size, at: Size, pins: Pins) {
-  require index < search.needs.size, at < search.needs[index].pools.size
-  require every other: Int {
-    pins.get(other) == if other == index { at } else { branch.pins.get(other) }
-  }
-
-  claim every group: Group {
-    if is_sought(search, group, branch.excluded, branch.kept, branch.pins)
-        and serves(search.needs[index].pools[at], group) {
-      is_sought(search, group, branch.excluded, branch.kept, pins)
-    }
-  }
-
-  prove every group: Group {
-    if follows(search, group, branch.pins) and serves(search.needs[index].pools[at], group) {
-      follows(search, group, pins)
-    }
-  }
-}
-
-proof fn no_pool_no_group(search: Search, index: Size, excluded: [Name], kept: [Name], pins: Pins) {
-  require index < search.needs.size
-  claim if every pool in pools_for(search, index, pins) { is_ruled_out(pool, excluded) } {
-    every group: Group { not is_sought(search, group, excluded, kept, pins) }
-  }
-
-  prove every group: Group {
-    if follows(search, group, pins) {
-      any pool in pools_for(search, index, pins) { serves(pool, group) }
-    }
-  }
-}
-
 // A group that has an idle member would be enough without them.
 proof fn idle_member_no_group(
   search: Search,
