@@ -6,6 +6,9 @@
 - **What if no rule covers a contract?** Here nobody has authority, so it's incomplete and no group is suggested.
 - **Whose department does a stand-in count for?** Here it's that of the person they stand in for. So two people from Sales meet "separate departments" if one of them signs for a manager in Finance.
 - **What is a contract worth if it renews until it's canceled?** Here more than any limit.
+- **Must a list that's cut short show the smallest group?** Here no. If three reviews each take one of six specialists, or the CEO and CFO together, it lists ten trios and not the pair. A higher `--groups` finds it. Always finding the smallest would make some searches much slower.
+- **Are names that only look alike one name?** Here no: O'Neil with a straight and a curly apostrophe are two people, and so are Rae and Rae with a Cyrillic "a". If the company lists both, one can approve the other's contract. Staff numbers in place of names would rule that out.
+- **Does an approval outlive a change to the table or the contract?** Here yes. Only posts and stand-ins have dates, so an earlier approval is judged by the table and the costs that are supplied now. The caller has to drop the approvals of a contract that's been amended.
 
 ## Rules that must always hold
 1. A contract is authorized only if the table covers it and every rule that applies has all of its places filled. If the signers can be arranged to do that, it is authorized.

@@ -97,7 +97,7 @@ NOTES.md has the finer rules, and the choices that were made where SPEC.md is si
 **Where the proofs stop:**
 - They cover calls that return, and don't show that a call ends, how long it takes, or that it can't panic. Indexes, sums and the flow network's edges are checked as the program runs. No rule above rests on such a check.
 - They start from the records once those have been read. Two different names are two people, or two departments.
-- The network flow that steers the search isn't proved, and isn't trusted. Its word that the places can't be filled is only taken if a proved check agrees, and otherwise the search goes on.
+- The network flow that steers the search isn't proved, and isn't trusted. Its choice of signers, or its word that the places can't be filled, is only taken if a proved check agrees, and otherwise the search goes on.
 
 **Only tested,** on random companies: that the groups are in order, with none listed twice and no name twice in one; that a list which says it's cut short really has more; that a loop in the reporting lines is refused, and sound records aren't; that two spellings of one name are refused; and that the check agrees with the flow, which keeps the search fast. A brute-force model also checks whole decisions, in case a claim misstates a rule.
 
@@ -105,4 +105,4 @@ NOTES.md has the finer rules, and the choices that were made where SPEC.md is si
 
 The claims are at the top of `decide`, in src/approval.stet, and `stet prove --list-claims` lists them. src/lemmas/ has the longer proofs.
 
-In a company of 50,000 people with 5,000 managers, a verdict takes about 0.1 s, and ten groups for three overlapping rules take under 5 s. Fitting is a search, so a contrived web of stand-ins or rules could take far longer.
+In a company of 50,000 people with 5,000 managers, a verdict takes about 0.1 s, and ten groups for three overlapping rules take about 1 s. Very large quorums are slower: ten groups for a majority of 200 take about 6 s, and for one of 400 about 40 s. Fitting is a search, so a contrived web of stand-ins or rules could take far longer.
