@@ -9,8 +9,9 @@ import time { Date }
 import ./src/approval
 import ./src/authority
 import ./src/company { lists_all_of }
-import ./src/contract
+import ./src/contract { is_in_order }
 import ./src/groups
+import ./src/history { has_too_large_version }
 import ./src/judging
 import ./src/names
 import ./src/policy
@@ -42,12 +43,14 @@ pub type Scope = policy.Scope
 pub type Contract = contract.Contract
 pub type Costs = pricing.Costs
 pub type Renewals = pricing.Renewals
+pub type Amendment = contract.Amendment
 pub type Approval = contract.Approval
 
 // The decision.
 pub type Decision = approval.Decision
 pub type Verdict = approval.Verdict
 pub type Value = pricing.Value
+pub type Change = history.Change
 pub type Finding = judging.Finding
 pub type Fit = judging.Fit
 pub type Signature = authority.Signature
@@ -63,8 +66,9 @@ pub type Kind = company.Kind
 pub type StaffProblem = staff.Problem
 pub type TooLarge = pricing.TooLarge
 
-// Decides as of `today`. It fails if the contract names something that the company doesn't list, or
-// its value is too large to work out.
+// Decides on the version of the contract that's in force `today`. It fails if the contract names
+// something that the company doesn't list, its amendments' days don't increase, or the value of any
+// version is too large to work out.
 pub fn decide(
   company: Company,
   contract: Contract,
@@ -72,7 +76,10 @@ pub fn decide(
   max_groups: Limit = approval.default_max_groups,
 ) -> Decision fails Problem | TooLarge {
   // So all that's proved in src/approval.stet holds here too.
-  claim succeeds == (lists_all_of(company, contract) and not pricing.is_too_large(contract.costs))
+  claim succeeds
+    == (lists_all_of(company, contract)
+      and is_in_order(contract)
+      and not has_too_large_version(contract))
   claim if succeeds {
     identical(result, approval.decide(company, contract, today, max_groups))
   }

@@ -4,18 +4,20 @@ part lemmas/approval
 import time { Date }
 import ./authority { Case, Signature, is_entitled, is_given }
 import ./company { Company, lists_all_of }
-import ./contract { Approval, Contract }
+import ./contract { Approval, Contract, costs_on, is_in_order }
 import ./groups { Group, Limit, Suggestions, includes_one_of, is_within }
+import ./history { Change, History, has_too_large_version, lists_changes }
 import ./judging { Finding, applicable, are_enough, can_meet, meets }
 import ./names { Name }
 import ./policy { Rule }
-import ./pricing { Value }
+import ./pricing { Value, is_value_of }
 
 pub const default_max_groups: Limit = 10
 
 pub data Decision {
   verdict: Verdict,
-  value: Value,
+  value: Value,             // of today's version
+  changes: List<Change>,    // one for each amendment up to today's, oldest first
   findings: List<Finding>,  // one for each rule that applies
   uncounted: List<Uncounted>,
 }
@@ -27,20 +29,25 @@ pub data Uncounted { approval: Approval, reason: Reason }
 
 pub type Reason = requester | dated_later | no_authority
 
-// Decides as of `today`. It fails if the contract names something that the company doesn't list, or
-// its value is too large to work out.
+// Decides on the version of the contract that's in force `today`. It fails if the contract names
+// something that the company doesn't list, its amendments' days don't increase, or the value of any
+// version is too large to work out.
 pub fn decide(
   company: Company,
   contract: Contract,
   today: Date,
   max_groups: Limit = default_max_groups,
 ) -> Decision {
-  claim succeeds == (lists_all_of(company, contract) and not pricing.is_too_large(contract.costs))
-  claim if succeeds { result.value == pricing.value_of(contract.costs) }
+  claim succeeds
+    == (lists_all_of(company, contract)
+      and is_in_order(contract)
+      and not has_too_large_version(contract))
+  claim if succeeds { is_value_of(costs_on(contract, today), result.value) }
+  claim if succeeds { lists_changes(contract, today, result.changes) }
 
   // **Enough authority.** Every rule that applies is reported, and is met if it's authorized.
   claim if succeeds {
-    case = Case { staff: company.staff, contract, value: result.value }
+    case = Case { staff: company.staff, history: History.new(contract, today) }
     signed = contract.approvals.filter(approval => approval.day <= today)
     result.findings.map(finding => finding.rule) == applicable(case, company.rules)
       and (every finding in result.findings {
@@ -52,7 +59,7 @@ pub fn decide(
   // **No false refusal.** If the signers can be arranged to meet a rule, it's shown as met, and if
   // they can meet them all, it's authorized.
   claim if succeeds {
-    case = Case { staff: company.staff, contract, value: result.value }
+    case = Case { staff: company.staff, history: History.new(contract, today) }
     signed = contract.approvals.filter(approval => approval.day <= today)
     (every finding in result.findings {
       finding.fit is not none or not can_meet(case, finding.rule, signed)
@@ -82,13 +89,13 @@ pub fn decide(
 
   // **Real suggestions.** Each group's approvals would be enough, with those that there are.
   claim if succeeds and result.verdict is :incomplete(suggestions) {
-    case = Case { staff: company.staff, contract, value: result.value }
+    case = Case { staff: company.staff, history: History.new(contract, today) }
     every group in suggestions.groups { completes(case, company.rules, group, today) }
   }
 
   // **Nobody is asked in vain.** No smaller part of a group would be enough.
   claim if succeeds and result.verdict is :incomplete(suggestions) {
-    case = Case { staff: company.staff, contract, value: result.value }
+    case = Case { staff: company.staff, history: History.new(contract, today) }
     every group in suggestions.groups {
       every part: Group {
         if is_within(part, group) and completes(case, company.rules, part, today) {
@@ -100,7 +107,7 @@ pub fn decide(
 
   // **No dead end.** If anybody could complete the approval, a group is suggested.
   claim if succeeds and result.verdict is :incomplete(suggestions) {
-    case = Case { staff: company.staff, contract, value: result.value }
+    case = Case { staff: company.staff, history: History.new(contract, today) }
     every other: Group {
       if completes(case, company.rules, other, today) { not suggestions.groups.is_empty() }
     }
@@ -109,7 +116,7 @@ pub fn decide(
   // **No group is missed.** The list is only cut short at the limit. Otherwise, any people who
   // could complete the approval include a group that's listed.
   claim if succeeds and result.verdict is :incomplete(suggestions) {
-    case = Case { staff: company.staff, contract, value: result.value }
+    case = Case { staff: company.staff, history: History.new(contract, today) }
     if suggestions.has_more {
       suggestions.groups.size == max_groups
     } else {
@@ -123,19 +130,19 @@ pub fn decide(
 
   // **Approvals that don't count** are all listed, in order and with the reason, and no others are.
   claim if succeeds {
-    case = Case { staff: company.staff, contract, value: result.value }
+    case = Case { staff: company.staff, history: History.new(contract, today) }
     lists_objections(case, applicable(case, company.rules), today, result.uncounted)
   }
 
   company.check_contract(contract)
-  value = pricing.value_of(contract.costs)
-  case = Case { staff: company.staff, contract, value }
+  case = Case { staff: company.staff, history: History.new(contract, today) }
+  History { value, changes, .. } = case.history
   signed = contract.signed_by(today)
   findings = judging.judge(case, company.rules, signed)
   uncounted = list_uncounted(case, findings, today)
 
   if judging.is_authorized(findings) {
-    return Decision { verdict: :authorized, value, findings, uncounted }
+    return Decision { verdict: :authorized, value, changes, findings, uncounted }
   }
 
   suggestions = groups.suggest(case, findings, signed, today, max_groups)
@@ -147,7 +154,7 @@ pub fn decide(
     only_unmet_rules_matter(case, company.rules, findings, signed, group, today)
   }
 
-  Decision { verdict: :incomplete(suggestions), value, findings, uncounted }
+  Decision { verdict: :incomplete(suggestions), value, changes, findings, uncounted }
 }
 
 // This doesn't call `Signature.involves`, so that a slip there can't change the claim too.
@@ -157,14 +164,14 @@ spec fn has_part_in(person: Name, signature: Signature) -> Bool {
 
 spec fn completes(case: Case, rules: [Rule], group: [Name], today: Date) -> Bool {
   opaque
-  signed = case.contract.approvals.filter(approval => approval.day <= today)
+  signed = case.history.contract.approvals.filter(approval => approval.day <= today)
   are_enough(case, rules, signed + group.map(signer => Approval { signer, day: today }))
 }
 
 fn list_uncounted(case: Case, findings: [Finding], today: Date) -> List<Uncounted> {
   claim lists_objections(case, findings.map(finding => finding.rule), today, result)
 
-  case.contract.approvals.filter_map(approval => {
+  case.history.contract.approvals.filter_map(approval => {
     Uncounted { approval, reason: try why_uncounted(case, findings, approval, today) }
   })
 }
@@ -172,7 +179,7 @@ fn list_uncounted(case: Case, findings: [Finding], today: Date) -> List<Uncounte
 fn why_uncounted(case: Case, findings: [Finding], approval: Approval, today: Date) -> Reason? {
   claim result == objection(case, findings.map(finding => finding.rule), approval, today)
 
-  if approval.signer == case.contract.requester { return :requester }
+  if approval.signer == case.history.contract.requester { return :requester }
   if approval.day > today { return :dated_later }
   for finding in findings {
     for way in finding.rule.any_of {
@@ -185,14 +192,14 @@ fn why_uncounted(case: Case, findings: [Finding], approval: Approval, today: Dat
 
 spec fn lists_objections(case: Case, rules: [Rule], today: Date, listed: [Uncounted]) -> Bool {
   opaque
-  listed.map(item => item.approval) == case.contract.approvals.filter(
+  listed.map(item => item.approval) == case.history.contract.approvals.filter(
     approval => objection(case, rules, approval, today) is not none
   ) and every item in listed { objection(case, rules, item.approval, today) == item.reason }
 }
 
 spec fn objection(case: Case, rules: [Rule], approval: Approval, today: Date) -> Reason? {
   opaque
-  if approval.signer == case.contract.requester { return :requester }
+  if approval.signer == case.history.contract.requester { return :requester }
   if approval.day > today { return :dated_later }
   has_use = any rule in rules {
     any way in rule.any_of {

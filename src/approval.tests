@@ -1,8 +1,8 @@
 import random { Rng }
 import ./company { Records }
 import ./policy { Place, Way, Ways }
-import ./pricing { Costs, Renewals }
-import ./samples { company_of, january, one, person, post, purchase, rule, stand_in }
+import ./pricing { Amount, Costs, Renewals, TooLarge }
+import ./samples { amendment, company_of, january, one, person, post, purchase, rule, stand_in }
 
 fn acme() -> Company {
   two_managers = Way { all_of: [Place { role: "manager", count: 2 }], separate_departments: true }
@@ -77,6 +77,44 @@ test "approvals that can't count are listed with the reason" {
 
 test "a contract that names a stranger is refused" {
   expect is_authorized(purchase(1, [("zed", 1)])) fails company.Problem.unknown(:person, "zed")
+}
+
+test "the value and the rules are those of the last amendment that has taken effect" {
+  (today, value, rule_name, count) =
+    each((4, 50, "small", 0), (5, 500, "large", 1), (9, 80, "small", 2))
+  contract = Contract { ..purchase(50), amendments: [amendment(5, 500, "sue"), amendment(9, 80)] }
+  changes: List<Change> = [
+    Change { day: january(5), requester: "sue", replaced: :exactly(50) },
+    Change { day: january(9), requester: "rae", replaced: :exactly(500) },
+  ]
+
+  decision = decide(acme(), contract, january(today))
+  expect decision.value == :exactly(Amount(value)) and decision.changes == changes[..count]
+  expect decision.findings.map(finding => finding.rule.name) == [rule_name]
+}
+
+test "amendments are refused unless their days increase, even before they take effect" {
+  day = each(6, 7)
+  amendments = [amendment(5, 1), amendment(7, 1), amendment(day, 1)]
+  expect is_authorized(
+    Contract { ..purchase(1), amendments },
+    each(1, 31),
+  ) fails company.Problem.amendment_out_of_order(january(day))
+}
+
+test "a stranger or too large a value is refused in any version" {
+  today = each(1, 5, 31)
+  by_stranger = Contract { ..purchase(1), amendments: [amendment(5, 1, "zed"), amendment(9, 1)] }
+  expect is_authorized(by_stranger, today) fails company.Problem.unknown(:person, "zed")
+
+  huge = Costs { first_term: Amount.units(Int.max_value()), one_off: 0.01 }
+  var contract = Contract { ..purchase(1), amendments: [amendment(5, 1), amendment(9, 1)] }
+  match each(0..3) {
+    0 => contract.costs = huge
+    version => contract.amendments[version - 1].costs = huge
+  }
+
+  expect is_authorized(contract, today) fails TooLarge {}
 }
 
 fn suggested(company: Company, contract: Contract, today: Int, limit: Limit = 10) -> Suggestions {

@@ -1,13 +1,13 @@
 // Works out which places each approval could fill, judged on the day that it was signed.
 import time { Date }
-import ./contract { Approval, Contract }
+import ./contract { Approval }
+import ./history { History }
 import ./names { Name }
 import ./policy { Place, Scope, Way }
-import ./pricing { Value }
 import ./staff { Post, Staff, StandIn, is_held_on, is_in_line, posts_of, reports_to }
 
 // A contract, and all else that decides who has authority over it.
-pub data Case { staff: read Staff, contract: read Contract, value: Value }
+pub data Case { staff: read Staff, history: History }
 
 // An approval, put to use in one place of a joint approval.
 pub data Signature {
@@ -96,12 +96,12 @@ fn Case.holders_behind(self, approval: Approval) -> List<Name> {
   }
 
   signer = @staff.people.get(approval.signer) else return []
-  if approval.signer == @contract.requester { return [] }
+  if approval.signer == @history.contract.requester { return [] }
   if @staff.post_on(approval.signer, approval.day) is none { return [] }
 
   var holders: List<Name> = [approval.signer]
   for stand_in in signer.stands_in_for {
-    if stand_in.person != @contract.requester and @is_covered_by(stand_in, approval.day) {
+    if stand_in.person != @history.contract.requester and @is_covered_by(stand_in, approval.day) {
       holders.push(stand_in.person)
     }
   }
@@ -110,7 +110,7 @@ fn Case.holders_behind(self, approval: Approval) -> List<Name> {
 }
 
 fn Case.is_covered_by(self, stand_in: StandIn, day: Date) -> Bool {
-  if stand_in.up_to is some(limit) and @value.exceeds(limit) { return false }
+  if stand_in.up_to is some(limit) and @history.value.exceeds(limit) { return false }
   stand_in.from <= day <= stand_in.until
 }
 
@@ -120,9 +120,9 @@ fn Case.is_in_scope(self, scope: Scope, holder: Name, post: Post, day: Date) -> 
   match scope {
     :anywhere => true
     :department(department) => post.department == department
-    :contract_department => post.department == @contract.department
-    :requesters_manager => @staff.manager_on(@contract.requester, day) == holder
-    :above_requester => @staff.is_above(holder, @contract.requester, day)
+    :contract_department => post.department == @history.contract.department
+    :requesters_manager => @staff.manager_on(@history.contract.requester, day) == holder
+    :above_requester => @staff.is_above(holder, @history.contract.requester, day)
   }
 }
 
@@ -144,13 +144,17 @@ spec fn has_suitable_holder(case: Case, way: Way, signature: Signature) -> Bool 
 }
 
 spec fn may_act_for(case: Case, signer: Name, holder: Name, day: Date) -> Bool {
-  if signer == case.contract.requester or holder == case.contract.requester { return false }
+  if signer == case.history.contract.requester or holder == case.history.contract.requester {
+    return false
+  }
+
   person = case.staff.people.get(signer) else return false
   if not (any post in person.posts { is_held_on(post, day) }) { return false }
   signer == holder or any stand_in in person.stands_in_for {
     stand_in.person == holder
       and stand_in.from <= day <= stand_in.until
-      and (stand_in.up_to is not some(limit) or (case.value is :exactly(total) and total <= limit))
+      and (stand_in.up_to is not some(limit)
+        or (case.history.value is :exactly(total) and total <= limit))
   }
 }
 
@@ -165,8 +169,8 @@ spec fn comes_from(case: Case, scope: Scope, holder: Name, post: Post, day: Date
   match scope {
     :anywhere => true
     :department(department) => post.department == department
-    :contract_department => post.department == case.contract.department
-    :requesters_manager => reports_to(case.staff, case.contract.requester, holder, day)
-    :above_requester => is_in_line(case.staff, holder, case.contract.requester, day)
+    :contract_department => post.department == case.history.contract.department
+    :requesters_manager => reports_to(case.staff, case.history.contract.requester, holder, day)
+    :above_requester => is_in_line(case.staff, holder, case.history.contract.requester, day)
   }
 }

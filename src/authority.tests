@@ -1,12 +1,12 @@
 import ./pricing { Amount }
-import ./samples { company_of, one, person, post, purchase, stand_in }
+import ./samples { company_of, january, one, person, post, purchase, stand_in }
 import ./staff { Person }
 
 // Returns whose authority `signer` can bring to a place, for a contract of Rae's worth 100.
 fn holders(people: [(Name, Person)], way: Way, signer: Str, day: Int) -> List<Name> {
   company = company_of(people)
   contract = purchase(100, [(signer, day)])
-  case = Case { staff: company.staff, contract, value: :exactly(100) }
+  case = Case { staff: company.staff, history: History.new(contract, january(31)) }
   case.possible_signatures(way, contract.approvals).map(signature => signature.holder)
 }
 

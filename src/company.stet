@@ -3,7 +3,8 @@
 // Departments and categories are declared, because a misspelled one would otherwise let a contract
 // slip past a rule, or make one department pass for two.
 import json { Json }
-import ./contract { Contract }
+import time { Date }
+import ./contract { Contract, is_in_order }
 import ./names { Name }
 import ./policy { Rule }
 import ./staff { Person, Staff }
@@ -23,13 +24,14 @@ pub type Company {
 }
 
 pub type Kind = department | category | person | rule
-pub type Problem = repeated(Kind, Name) | unknown(Kind, Name)
+pub type Problem = repeated(Kind, Name) | unknown(Kind, Name) | amendment_out_of_order(Date)
 
 Problem is Shown {
   fn text(self) -> Text {
     match self {
       :repeated(kind, name) => "the {kind.name} {name} is listed twice"
       :unknown(kind, name) => "the company lists no {kind.name} called {name}"
+      :amendment_out_of_order(day) => "the amendment of {day} isn't later than the one before it"
     }
   }
 }
@@ -57,20 +59,28 @@ pub fn Company.new(take records: Records) -> Company fails Problem | staff.Probl
   company
 }
 
-// Fails if the contract names anything that the company doesn't list.
+// Fails if the contract names anything that the company doesn't list, or its amendments' days don't
+// increase.
 pub fn Company.check_contract(self, contract: Contract) fails Problem {
-  claim succeeds == lists_all_of(self, contract)
+  claim succeeds == (lists_all_of(self, contract) and is_in_order(contract))
 
   @check_category(contract.category)
   @check_department(contract.department)
   @check_person(contract.requester)
   for approval in contract.approvals { @check_person(approval.signer) }
+  for at, amendment in contract.amendments {
+    @check_person(amendment.requester)
+    if at > 0 and amendment.day <= contract.amendments[at - 1].day {
+      fail :amendment_out_of_order(amendment.day)
+    }
+  }
 }
 
 pub spec fn lists_all_of(company: Company, contract: Contract) -> Bool {
   company.categories.has(contract.category)
     and company.departments.has(contract.department)
     and company.staff.people.has(contract.requester)
+    and (every amendment in contract.amendments { company.staff.people.has(amendment.requester) })
     and every approval in contract.approvals { company.staff.people.has(approval.signer) }
 }
 

@@ -1,4 +1,4 @@
-// A contract, with the approvals that it has so far.
+// A contract, with the amendments and approvals that it has so far.
 import json { Json }
 import time { Date }
 import ./names { Name }
@@ -9,12 +9,28 @@ pub data Contract is Json {
   department: Name,  // the one that the contract is for
   requester: Name,
   costs: Costs,
+  amendments: List<Amendment> = [],  // oldest first, and no two on one day
   approvals: List<Approval> = [],
 }
+
+// A new version of the contract, from `day` on. Its costs replace the earlier ones whole.
+pub data Amendment is Json { day: Date, requester: Name, costs: Costs }
 
 // It doesn't say in what role, or for whom, the signer signed. The library works that out.
 pub data Approval is Json { signer: Name, day: Date }
 
 pub fn Contract.signed_by(self, day: Date) -> List<Approval> {
   @approvals.filter(approval => approval.day <= day)
+}
+
+pub spec fn is_in_order(contract: Contract) -> Bool {
+  every j, later in contract.amendments {
+    every i in 0..j { contract.amendments[i].day < later.day }
+  }
+}
+
+pub spec fn costs_on(contract: Contract, day: Date) -> Costs {
+  at = contract.amendments.find_last_where(amendment => amendment.day <= day)
+    else return contract.costs
+  contract.amendments[at].costs
 }

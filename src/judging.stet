@@ -24,7 +24,7 @@ pub fn judge(case: Case, rules: [Rule], approvals: [Approval]) -> List<Finding> 
   claim is_authorized(result) == are_enough(case, rules, approvals)
 
   rules
-    .filter(rule => rule.applies_to(case.contract, case.value))
+    .filter(rule => rule.applies_to(case.history.contract, case.history.value))
     .map(rule => Finding { rule, fit: meet(case, rule, approvals) })
 }
 
@@ -52,15 +52,17 @@ pub fn is_authorized(findings: [Finding]) -> Bool {
 }
 
 pub spec fn applicable(case: Case, rules: [Rule]) -> [Rule] {
-  rules.filter(rule => applies(rule, case.contract, case.value))
+  rules.filter(rule => applies(rule, case.history.contract, case.history.value))
 }
 
 pub spec fn are_enough(case: Case, rules: [Rule], approvals: [Approval]) -> Bool {
   (any rule in rules {
-    applies(rule, case.contract, case.value) and not rule.is_extra
+    applies(rule, case.history.contract, case.history.value) and not rule.is_extra
   })
     and every rule in rules {
-      if applies(rule, case.contract, case.value) { can_meet(case, rule, approvals) }
+      if applies(rule, case.history.contract, case.history.value) {
+        can_meet(case, rule, approvals)
+      }
     }
 }
 

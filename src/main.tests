@@ -89,6 +89,36 @@ test "the report says why there are no groups" with scenarios {
   })
 }
 
+// The demo's contract, with these amendments.
+fn amended(amendments: [Str]) -> Text {
+  demo_contract.replace(`"approvals"`, `"amendments": [` + amendments.join(", ") + `], "approvals"`)
+}
+
+const made_endless =
+  `{"day": "2027-01-02", "requester": "Rae", "costs": {"first_term": 1, "renewals": {"price": 1}}}`
+
+const made_cheap = `{"day": "2027-01-04", "requester": "Ivan", "costs": {"first_term": 1000}}`
+
+test "each amendment is listed under the value, with the value that it replaced" with scenarios {
+  expected = """
+    incomplete
+    Value: 1,000.00
+    Amended on 2027-01-02 by Rae, from 61,500.00
+    Amended on 2027-01-04 by Ivan, from unlimited
+
+    Small purchases
+    """
+
+  with_demo(() => {
+    write_file("contract.json", amended([made_endless, made_cheap]))
+    expect check().stdout.starts_with(expected)
+
+    write_file("contract.json", amended([made_cheap, made_endless]))
+    expect check()
+      == refusal("contract.json: the amendment of 2027-01-02 isn't later than the one before it")
+  })
+}
+
 test "a wrong contract is refused" with scenarios {
   (right, wrong, message) = each(
     (`"Lee"`, `"Leigh"`, "the company lists no person called Leigh"),

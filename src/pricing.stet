@@ -63,21 +63,27 @@ spec fn paid_cents(costs: Costs, count: Int) -> Int {
   start + renewed_cents(renewals, min(count, renewals.times else count))
 }
 
-pub spec fn is_too_large(costs: Costs) -> Bool {
-  paid_cents(costs, costs.renewals?.times else 0) >= 1 << 63
+// All that can ever be paid, if the payments end.
+spec fn total_cents(costs: Costs) -> Int { paid_cents(costs, costs.renewals?.times else 0) }
+
+spec fn is_endless(costs: Costs) -> Bool {
+  costs.renewals is some(renewals) and renewals.times is none and renewals.price > 0
+}
+
+pub spec fn is_too_large(costs: Costs) -> Bool { total_cents(costs) >= 1 << 63 }
+
+// The value is unlimited just when there's no end to the payments. Otherwise it's all that can ever
+// be paid, to the cent.
+pub spec fn is_value_of(costs: Costs, value: Value) -> Bool {
+  opaque
+  match value {
+    :exactly(total) => not is_endless(costs) and total.units == total_cents(costs)
+    :unlimited => is_endless(costs)
+  }
 }
 
 pub fn value_of(costs: Costs) -> Value fails TooLarge {
-  // The value is unlimited just when there's no end to the payments.
-  claim if succeeds {
-    (result is :unlimited)
-      == (costs.renewals is some(renewals) and renewals.times is none and renewals.price > 0)
-  }
-
-  // Otherwise it's all that can ever be paid, to the cent.
-  claim if succeeds and result is :exactly(total) {
-    total.units == paid_cents(costs, costs.renewals?.times else 0)
-  }
+  claim if succeeds { is_value_of(costs, result) }
 
   // So however long the contract runs, it never costs more than its value.
   claim if succeeds and result is :exactly(total) {

@@ -2,8 +2,10 @@
 import ./approval { Decision, Reason }
 import ./authority { Signature }
 import ./groups { Suggestions }
+import ./history { Change }
 import ./judging { Finding }
 import ./policy { Place, Way }
+import ./pricing { Value }
 
 pub fn write(decision: Decision) -> Text {
   // The first line is the verdict.
@@ -12,12 +14,11 @@ pub fn write(decision: Decision) -> Text {
   )
 
   verdict = if decision.verdict is :authorized { "authorized" } else { "incomplete" }
-  value = match decision.value {
-    :exactly(amount) => amount.text().with_commas()
-    :unlimited => "unlimited, since it renews until it's canceled"
-  }
+  value = describe_value(decision.value)
+  cause = if decision.value is :unlimited { ", since it renews until it's canceled" } else { "" }
+  changes = decision.changes.map(describe_change).join("")
 
-  var sections: List<Text> = ["{verdict}\nValue: {value}\n"]
+  var sections: List<Text> = ["{verdict}\nValue: {value}{cause}\n{changes}"]
   sections.append(decision.findings.map(describe_finding))
   if not decision.uncounted.is_empty() {
     sections.push(section("Not counted:", decision.uncounted.map(item => {
@@ -36,6 +37,17 @@ pub fn write(decision: Decision) -> Text {
 
 fn section(heading: Str, lines: [Text]) -> Text {
   "{heading}\n" + lines.map(line => "  {line}\n").join("")
+}
+
+fn describe_value(value: Value) -> Text {
+  match value {
+    :exactly(amount) => amount.text().with_commas()
+    :unlimited => "unlimited"
+  }
+}
+
+fn describe_change(change: Change) -> Text {
+  "Amended on {change.day} by {change.requester}, from {describe_value(change.replaced)}\n"
 }
 
 fn describe_finding(finding: Finding) -> Text {

@@ -1,7 +1,7 @@
 // Short ways to write the records that tests need.
 import time { Date }
 import ./company { Company, Records }
-import ./contract { Approval, Contract }
+import ./contract { Amendment, Approval, Contract }
 import ./names { Name }
 import ./policy { Place, Rule, Scope, Way, Ways }
 import ./pricing { Costs, Money }
@@ -37,6 +37,10 @@ pub fn purchase(price: Money, approvals: [(Str, Int)] = []) -> Contract {
     costs: Costs { first_term: price },
     approvals: approvals.map(((signer, day)) => Approval { signer, day: january(day) }),
   }
+}
+
+pub fn amendment(day: Int, price: Money, requester: Name = "rae") -> Amendment {
+  Amendment { day: january(day), requester, costs: Costs { first_term: price } }
 }
 
 pub fn one(role: Name, from: Scope = :anywhere) -> Way { Way { all_of: [Place { role, from }] } }

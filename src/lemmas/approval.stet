@@ -10,7 +10,7 @@ proof fn only_unmet_rules_matter(
   group: [Name],
   today: Date,
 ) {
-  require signed == case.contract.approvals.filter(approval => approval.day <= today)
+  require signed == case.history.contract.approvals.filter(approval => approval.day <= today)
   require findings.map(finding => finding.rule) == applicable(case, rules)
   require every finding in findings { finding.fit is none or can_meet(case, finding.rule, signed) }
   claim completes(case, rules, group, today)

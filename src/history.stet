@@ -1,0 +1,53 @@
+// A contract as it stands on the day of the decision, and the amendments that brought it there.
+import time { Date }
+import ./contract { Contract, costs_on, is_in_order }
+import ./names { Name }
+import ./pricing { TooLarge, Value, is_value_of }
+
+// An amendment that has taken effect, with the value of the version before it.
+pub data Change { day: Date, requester: Name, replaced: Value }
+
+pub type History {
+  pub readonly contract: read Contract,
+  pub readonly today: Date,
+  pub readonly value: Value,           // of today's version
+  pub readonly changes: List<Change>,  // oldest first
+}
+  claim is_in_order(@contract)
+  claim is_value_of(costs_on(@contract, @today), @value)
+  claim lists_changes(@contract, @today, @changes)
+
+pub fn History.new(contract: Contract, today: Date) -> History fails TooLarge {
+  proved require is_in_order(contract)
+  claim fails == has_too_large_version(contract)
+  claim if succeeds { result.contract == contract and result.today == today }
+
+  var value = pricing.value_of(contract.costs), changes = List<Change>()
+  for amendment in contract.amendments {
+    // A later amendment is valued too, so that it's refused now if it's too large.
+    amended = pricing.value_of(amendment.costs)
+    if amendment.day > today { continue }
+    changes.push(Change { day: amendment.day, requester: amendment.requester, replaced: value })
+    value = amended
+  }
+
+  History { contract, today, value, changes }
+}
+
+pub spec fn has_too_large_version(contract: Contract) -> Bool {
+  pricing.is_too_large(contract.costs)
+    or any amendment in contract.amendments { pricing.is_too_large(amendment.costs) }
+}
+
+// There's a change for each amendment up to today's, in order, with the value that it replaced.
+pub spec fn lists_changes(contract: Contract, today: Date, changes: [Change]) -> Bool {
+  amendments = contract.amendments
+  changes.size <= amendments.size
+    and (every at, amendment in amendments { (amendment.day <= today) == (at < changes.size) })
+    and every at, change in changes {
+      before = if at == 0 { contract.costs } else { amendments[at - 1].costs }
+      change.day == amendments[at].day
+        and change.requester == amendments[at].requester
+        and is_value_of(before, change.replaced)
+    }
+}
