@@ -4,7 +4,7 @@ part lemmas/approval
 import time { Date }
 import ./authority { Case, Signature, is_entitled, is_given }
 import ./company { Company, lists_all_of }
-import ./contract { Approval, Contract, costs_on, is_in_order }
+import ./contract { Approval, Contract, costs_on, has_requested, is_in_order }
 import ./groups { Group, Limit, Suggestions, includes_one_of, is_within }
 import ./history { Change, History, has_too_large_version, lists_changes }
 import ./judging { Finding, applicable, are_enough, can_meet, meets }
@@ -27,7 +27,7 @@ pub type Verdict = authorized | incomplete(Suggestions)
 // An approval that couldn't fill any place, whoever else signed.
 pub data Uncounted { approval: Approval, reason: Reason }
 
-pub type Reason = requester | dated_later | no_authority
+pub type Reason = requester | amendment_requester | dated_later | no_authority
 
 // Decides on the version of the contract that's in force `today`. It fails if the contract names
 // something that the company doesn't list, its amendments' days don't increase, or the value of any
@@ -87,6 +87,19 @@ pub fn decide(
     }
   }
 
+  // Nor has anyone who requested an amendment up to today's.
+  claim if succeeds {
+    every finding in result.findings {
+      if finding.fit is some(fit) {
+        every signature in fit.signatures {
+          every amendment in contract.amendments {
+            amendment.day > today or not has_part_in(amendment.requester, signature)
+          }
+        }
+      }
+    }
+  }
+
   // **Real suggestions.** Each group's approvals would be enough, with those that there are.
   claim if succeeds and result.verdict is :incomplete(suggestions) {
     case = Case { staff: company.staff, history: History.new(contract, today) }
@@ -131,7 +144,7 @@ pub fn decide(
   // **Approvals that don't count** are all listed, in order and with the reason, and no others are.
   claim if succeeds {
     case = Case { staff: company.staff, history: History.new(contract, today) }
-    lists_objections(case, applicable(case, company.rules), today, result.uncounted)
+    lists_objections(case, applicable(case, company.rules), result.uncounted)
   }
 
   company.check_contract(contract)
@@ -139,7 +152,7 @@ pub fn decide(
   History { value, changes, .. } = case.history
   signed = contract.signed_by(today)
   findings = judging.judge(case, company.rules, signed)
-  uncounted = list_uncounted(case, findings, today)
+  uncounted = list_uncounted(case, findings)
 
   if judging.is_authorized(findings) {
     return Decision { verdict: :authorized, value, changes, findings, uncounted }
@@ -168,19 +181,20 @@ spec fn completes(case: Case, rules: [Rule], group: [Name], today: Date) -> Bool
   are_enough(case, rules, signed + group.map(signer => Approval { signer, day: today }))
 }
 
-fn list_uncounted(case: Case, findings: [Finding], today: Date) -> List<Uncounted> {
-  claim lists_objections(case, findings.map(finding => finding.rule), today, result)
+fn list_uncounted(case: Case, findings: [Finding]) -> List<Uncounted> {
+  claim lists_objections(case, findings.map(finding => finding.rule), result)
 
   case.history.contract.approvals.filter_map(approval => {
-    Uncounted { approval, reason: try why_uncounted(case, findings, approval, today) }
+    Uncounted { approval, reason: try why_uncounted(case, findings, approval) }
   })
 }
 
-fn why_uncounted(case: Case, findings: [Finding], approval: Approval, today: Date) -> Reason? {
-  claim result == objection(case, findings.map(finding => finding.rule), approval, today)
+fn why_uncounted(case: Case, findings: [Finding], approval: Approval) -> Reason? {
+  claim result == objection(case, findings.map(finding => finding.rule), approval)
 
   if approval.signer == case.history.contract.requester { return :requester }
-  if approval.day > today { return :dated_later }
+  if case.history.is_barred(approval.signer) { return :amendment_requester }
+  if approval.day > case.history.today { return :dated_later }
   for finding in findings {
     for way in finding.rule.any_of {
       if not case.possible_signatures(way, [approval]).is_empty() { return none }
@@ -190,16 +204,18 @@ fn why_uncounted(case: Case, findings: [Finding], approval: Approval, today: Dat
   :no_authority
 }
 
-spec fn lists_objections(case: Case, rules: [Rule], today: Date, listed: [Uncounted]) -> Bool {
+spec fn lists_objections(case: Case, rules: [Rule], listed: [Uncounted]) -> Bool {
   opaque
   listed.map(item => item.approval) == case.history.contract.approvals.filter(
-    approval => objection(case, rules, approval, today) is not none
-  ) and every item in listed { objection(case, rules, item.approval, today) == item.reason }
+    approval => objection(case, rules, approval) is not none
+  ) and every item in listed { objection(case, rules, item.approval) == item.reason }
 }
 
-spec fn objection(case: Case, rules: [Rule], approval: Approval, today: Date) -> Reason? {
+spec fn objection(case: Case, rules: [Rule], approval: Approval) -> Reason? {
   opaque
-  if approval.signer == case.history.contract.requester { return :requester }
+  History { contract, today, .. } = case.history
+  if approval.signer == contract.requester { return :requester }
+  if has_requested(contract, today, approval.signer) { return :amendment_requester }
   if approval.day > today { return :dated_later }
   has_use = any rule in rules {
     any way in rule.any_of {

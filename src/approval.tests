@@ -117,6 +117,40 @@ test "a stranger or too large a value is refused in any version" {
   expect is_authorized(contract, today) fails TooLarge {}
 }
 
+test "an amendment's requester is barred once it takes effect, even for an earlier approval" {
+  amendments = [amendment(5, 500, "dora"), amendment(7, 500)]
+  contract = Contract { ..purchase(500, [("dora", 2), ("dora", 20)]), amendments }
+  expect is_authorized(contract, 4)
+
+  decision = decide(acme(), contract, january(each(5, 7, 31)))
+  expect decision.verdict is not :authorized
+  expect decision.uncounted.map(item => item.reason) == [:amendment_requester, :amendment_requester]
+}
+
+test "an amendment's requester can't stand in or be stood in for, and isn't suggested" {
+  contract = purchase(500, [("sam", 12), ("sue", 12)])
+  expect is_authorized(Contract { ..contract, amendments: [amendment(5, 500, "lee")] })
+
+  amended = Contract { ..contract, amendments: [amendment(5, 500, each("sam", "fay"))] }
+  expect not is_authorized(amended)
+  expect not groups_for(amended, 12).contains(amended.amendments[0].requester)
+}
+
+test "the reporting line is that of whoever requested the version that was signed" {
+  rules = [rule("line", [one("boss", each(:requesters_manager, :above_requester))])]
+  people = [
+    person("rae", [post("sales", [], "ann")]),
+    person("ann", [post("sales", ["boss"])]),
+    person("cy", [post("legal", [], "bob")]),
+    person("bob", [post("legal", ["boss"])]),
+  ]
+
+  approvals = [("ann", 4), ("ann", 5), ("bob", 4), ("bob", 5)]
+  contract = Contract { ..purchase(1, approvals), amendments: [amendment(5, 1, "cy")] }
+  decision = decide(company_of(people, rules), contract, january(9))
+  expect decision.uncounted.map(item => item.approval) == contract.approvals[1..3]
+}
+
 fn suggested(company: Company, contract: Contract, today: Int, limit: Limit = 10) -> Suggestions {
   verdict = decide(company, contract, january(today), limit).verdict
   :incomplete(suggestions) = verdict else panic("the contract is incomplete")

@@ -1,6 +1,6 @@
 // Works out which places each approval could fill, judged on the day that it was signed.
 import time { Date }
-import ./contract { Approval }
+import ./contract { Approval, has_requested, requester_on }
 import ./history { History }
 import ./names { Name }
 import ./policy { Place, Scope, Way }
@@ -96,12 +96,12 @@ fn Case.holders_behind(self, approval: Approval) -> List<Name> {
   }
 
   signer = @staff.people.get(approval.signer) else return []
-  if approval.signer == @history.contract.requester { return [] }
+  if @history.is_barred(approval.signer) { return [] }
   if @staff.post_on(approval.signer, approval.day) is none { return [] }
 
   var holders: List<Name> = [approval.signer]
   for stand_in in signer.stands_in_for {
-    if stand_in.person != @history.contract.requester and @is_covered_by(stand_in, approval.day) {
+    if not @history.is_barred(stand_in.person) and @is_covered_by(stand_in, approval.day) {
       holders.push(stand_in.person)
     }
   }
@@ -121,8 +121,8 @@ fn Case.is_in_scope(self, scope: Scope, holder: Name, post: Post, day: Date) -> 
     :anywhere => true
     :department(department) => post.department == department
     :contract_department => post.department == @history.contract.department
-    :requesters_manager => @staff.manager_on(@history.contract.requester, day) == holder
-    :above_requester => @staff.is_above(holder, @history.contract.requester, day)
+    :requesters_manager => @staff.manager_on(@history.requester_at(day), day) == holder
+    :above_requester => @staff.is_above(holder, @history.requester_at(day), day)
   }
 }
 
@@ -144,7 +144,8 @@ spec fn has_suitable_holder(case: Case, way: Way, signature: Signature) -> Bool 
 }
 
 spec fn may_act_for(case: Case, signer: Name, holder: Name, day: Date) -> Bool {
-  if signer == case.history.contract.requester or holder == case.history.contract.requester {
+  History { contract, today, value, .. } = case.history
+  if has_requested(contract, today, signer) or has_requested(contract, today, holder) {
     return false
   }
 
@@ -153,8 +154,7 @@ spec fn may_act_for(case: Case, signer: Name, holder: Name, day: Date) -> Bool {
   signer == holder or any stand_in in person.stands_in_for {
     stand_in.person == holder
       and stand_in.from <= day <= stand_in.until
-      and (stand_in.up_to is not some(limit)
-        or (case.history.value is :exactly(total) and total <= limit))
+      and (stand_in.up_to is not some(limit) or (value is :exactly(total) and total <= limit))
   }
 }
 
@@ -166,11 +166,12 @@ spec fn suits(case: Case, place: Place, post: Post, signature: Signature) -> Boo
 }
 
 spec fn comes_from(case: Case, scope: Scope, holder: Name, post: Post, day: Date) -> Bool {
+  requester = requester_on(case.history.contract, day)
   match scope {
     :anywhere => true
     :department(department) => post.department == department
     :contract_department => post.department == case.history.contract.department
-    :requesters_manager => reports_to(case.staff, case.history.contract.requester, holder, day)
-    :above_requester => is_in_line(case.staff, holder, case.history.contract.requester, day)
+    :requesters_manager => reports_to(case.staff, requester, holder, day)
+    :above_requester => is_in_line(case.staff, holder, requester, day)
   }
 }

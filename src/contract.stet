@@ -34,3 +34,17 @@ pub spec fn costs_on(contract: Contract, day: Date) -> Costs {
     else return contract.costs
   contract.amendments[at].costs
 }
+
+pub spec fn requester_on(contract: Contract, day: Date) -> Name {
+  at = contract.amendments.find_last_where(amendment => amendment.day <= day)
+    else return contract.requester
+  contract.amendments[at].requester
+}
+
+// The person requested the contract, or an amendment up to that of `today`.
+pub spec fn has_requested(contract: Contract, today: Date, person: Str) -> Bool {
+  opaque
+  person == contract.requester or any amendment in contract.amendments {
+    amendment.day <= today and amendment.requester == person
+  }
+}

@@ -1,6 +1,6 @@
 // A contract as it stands on the day of the decision, and the amendments that brought it there.
 import time { Date }
-import ./contract { Contract, costs_on, is_in_order }
+import ./contract { Contract, costs_on, has_requested, is_in_order, requester_on }
 import ./names { Name }
 import ./pricing { TooLarge, Value, is_value_of }
 
@@ -12,10 +12,14 @@ pub type History {
   pub readonly today: Date,
   pub readonly value: Value,           // of today's version
   pub readonly changes: List<Change>,  // oldest first
+  requesters: Set<Name>,
 }
   claim is_in_order(@contract)
   claim is_value_of(costs_on(@contract, @today), @value)
   claim lists_changes(@contract, @today, @changes)
+  claim every person: Name {
+    @requesters.has(person) == has_requested(@contract, @today, person)
+  }
 
 pub fn History.new(contract: Contract, today: Date) -> History fails TooLarge {
   proved require is_in_order(contract)
@@ -31,7 +35,24 @@ pub fn History.new(contract: Contract, today: Date) -> History fails TooLarge {
     value = amended
   }
 
-  History { contract, today, value, changes }
+  var requesters = Set.of(changes.map(change => change.requester))
+  requesters.add(contract.requester)
+  History { contract, today, value, changes, requesters }
+}
+
+// Whoever requested any version up to today's can't approve, even by an approval from before that.
+pub fn History.is_barred(self, person: Name) -> Bool {
+  claim result == has_requested(@contract, @today, person)
+
+  @requesters.has(person)
+}
+
+// Returns who requested the version that an approval of that day is for.
+pub fn History.requester_at(self, day: Date) -> Str {
+  claim result == requester_on(@contract, day)
+
+  count = @contract.amendments.partition_point(amendment => amendment.day <= day)
+  if count == 0 { @contract.requester } else { @contract.amendments[count - 1].requester }
 }
 
 pub spec fn has_too_large_version(contract: Contract) -> Bool {

@@ -4,11 +4,12 @@ import random { Rng }
 import time { Date }
 import ./approval { Decision, Reason, decide }
 import ./authority { Signature }
-import ./contract { Approval, Contract }
+import ./contract { Amendment, Approval, Contract }
+import ./history { Change }
 import ./judging { Fit }
 import ./names { Name }
 import ./policy { Place, Rule, Scope, Way }
-import ./pricing { Amount, Costs, Money, Percent, Renewals }
+import ./pricing { Amount, Costs, Money, Percent, Renewals, Value }
 import ./samples { company_of, january, post, stand_in }
 import ./staff { Person, Post, StandIn }
 
@@ -17,9 +18,34 @@ data World { people: List<(Name, Person)>, rules: List<Rule>, contract: Contract
 // One person in one place.
 data Seat { signer: Name, holder: Name, department: Name }
 
+// The number is 0 for the original.
+data Version { number: Int, requester: Name, costs: Costs }
+
+fn World.versions_up_to(self, day: Date) -> List<Version> {
+  original = Version { number: 0, requester: @contract.requester, costs: @contract.costs }
+  var versions: List<Version> = [original]
+  for index, amendment in @contract.amendments {
+    Amendment { requester, costs, .. } = amendment
+    if amendment.day <= day {
+      versions.push(Version { number: index + 1, requester, costs })
+    }
+  }
+
+  versions
+}
+
+fn World.version_on(self, day: Date) -> Version {
+  @versions_up_to(day).last() else panic("there's always the original")
+}
+
+fn World.requesters(self) -> List<Name> {
+  @versions_up_to(@today).map(version => version.requester)
+}
+
+fn World.cents(self) -> Int? { cents_of(@version_on(@today).costs) }
+
 // Returns none if there's no end to the payments.
-fn World.cents(self) -> Int? {
-  costs = @contract.costs
+fn cents_of(costs: Costs) -> Int? {
   var total = costs.first_term.units + costs.one_off.units
   renewals = costs.renewals else return total
   if renewals.times is none and renewals.price > 0 { return none }
@@ -31,6 +57,10 @@ fn World.cents(self) -> Int? {
   }
 
   total
+}
+
+fn value_of(version: Version) -> Value {
+  :exactly(Amount.units(cents_of(version.costs) else return :unlimited))
 }
 
 fn World.is_within(self, limit: Money?) -> Bool {
@@ -58,7 +88,8 @@ fn World.post_of(self, name: Name, day: Date) -> Post? {
 }
 
 fn World.may_sign_for(self, approval: Approval, holder: Name) -> Bool {
-  if [approval.signer, holder].has(@contract.requester) or approval.day > @today { return false }
+  if @requesters().any(name => name == approval.signer or name == holder) { return false }
+  if approval.day > @today { return false }
   if @post_of(approval.signer, approval.day) is none { return false }
   approval.signer == holder or @people.any(((name, person)) => {
     name == approval.signer and person.stands_in_for.any(cover => {
@@ -78,7 +109,7 @@ fn World.line_above(self, name: Name, day: Date) -> List<Name> {
 fn World.seats(self, place: Place, approvals: [Approval]) -> List<Seat> {
   var seats = List<Seat>()
   for approval in approvals {
-    line = @line_above(@contract.requester, approval.day)
+    line = @line_above(@version_on(approval.day).requester, approval.day)
     for (holder, _) in @people {
       held = @post_of(holder, approval.day) else continue
       is_in_scope = match place.from {
@@ -136,9 +167,14 @@ fn World.allows(self, fit: Fit) -> Bool {
 // Returns why an approval doesn't count, if it doesn't.
 fn World.objection(self, approval: Approval) -> Reason? {
   if approval.signer == @contract.requester { return :requester }
+  if @requesters().has(approval.signer) { return :amendment_requester }
   if approval.day > @today { return :dated_later }
   places = @rules_to_meet().flat_map(rule => rule.any_of).flat_map(way => way.all_of)
   if places.all(place => @seats(place, [approval]) == []) { :no_authority } else { none }
+}
+
+fn World.objections(self) -> List<Reason> {
+  @contract.approvals.filter_map(approval => @objection(approval))
 }
 
 fn World.is_authorized_with(self, group: [Name]) -> Bool {
@@ -262,12 +298,32 @@ fn random_world(edit rng: Rng) -> World {
   }
 }
 
+// Amendments fall before, on and after the days of the approvals and of the decision.
+fn random_amended_world(edit rng: Rng) -> World {
+  var world = random_world(edit rng)
+  for day in 1..=7 {
+    if rng.below(3) > 0 { continue }
+    requester = if rng.below(3) == 0 { pick(edit rng, everyone) } else { world.contract.requester }
+    costs = random_costs(edit rng)
+    world.contract.amendments.push(Amendment { day: january(day), requester, costs })
+  }
+
+  world
+}
+
 // Compares all of a decision but its verdict.
 fn compare_details(world: World, decision: Decision) {
   match decision.value {
     :exactly(amount) => expect world.cents() == amount.units
     :unlimited => expect world.cents() is none
   }
+
+  versions = world.versions_up_to(world.today)
+  expect decision.changes == versions[1..].map(version => Change {
+    day: world.contract.amendments[version.number - 1].day,
+    requester: version.requester,
+    replaced: value_of(versions[version.number - 1]),
+  })
 
   expect decision.findings.map(finding => finding.rule) == world.rules_to_meet()
   for finding in decision.findings {
@@ -307,6 +363,11 @@ test "the whole decision agrees with the model" (seed: u64) {
   _ = compare(random_world(edit rng), limit: 1 + rng.below(8))
 }
 
+test "it agrees on amended contracts" (seed: u64) {
+  var rng = random.new(seed)
+  _ = compare(random_amended_world(edit rng), limit: 1 + rng.below(8))
+}
+
 // The search for groups takes such a rule's ways one at a time.
 test "it agrees when rules have many ways" (seed: u64) {
   var rng = random.new(seed)
@@ -328,9 +389,19 @@ test "a fixed run of companies agrees too, and has every kind of outcome" {
   expect outcomes.count(groups => groups.any(group => group.is_empty())) > 100
   expect outcomes.count(groups => groups.size > 3) > 100
   expect worlds.count(world => world.cents() is none) > 100
-  for reason in Reason.all {
-    expect worlds.count(world => {
-      world.contract.approvals.any(approval => world.objection(approval) == reason)
-    }) > 100
+  for reason in [Reason.requester, Reason.dated_later, Reason.no_authority] {
+    expect worlds.count(world => world.objections().has(reason)) > 100
   }
+}
+
+test "so does a fixed run of amended contracts" {
+  set_time_limit(120s)
+
+  var rng = random.new(2)
+  worlds = List.filled_by(2000, _ => random_amended_world(edit rng))
+  outcomes = worlds.map(world => compare(world, limit: 100))
+  expect outcomes.count(groups => groups.is_empty()) > 100
+  expect outcomes.count(groups => groups.any(group => group.is_empty())) > 100
+  expect outcomes.count(groups => groups.size > 3) > 100
+  expect worlds.count(world => world.objections().has(:amendment_requester)) > 100
 }

@@ -82,9 +82,10 @@ fn describe_place(place: Place) -> Text {
 }
 
 table explain(reason: Reason) -> Str {
-  :requester    => "requested the contract"
-  :dated_later  => "that day hasn't come yet"
-  :no_authority => "had no authority over this contract that day"
+  :requester           => "requested the contract"
+  :amendment_requester => "requested an amendment"
+  :dated_later         => "that day hasn't come yet"
+  :no_authority        => "had no authority over this contract that day"
 }
 
 fn describe_suggestions(suggestions: Suggestions) -> Text {
