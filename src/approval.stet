@@ -6,11 +6,11 @@ import ./authority { Case, Signature, is_entitled, is_given }
 import ./company { Company, lists_all_of }
 import ./contract { Approval, Contract, costs_on, has_requested, is_in_order }
 import ./groups { Group, Limit, Suggestions, includes_one_of, is_within }
-import ./history { Change, History, has_too_large_version, lists_changes }
+import ./history { Change, History, has_too_large_version, lists_changes, stands }
 import ./judging { Finding, applicable, are_enough, can_meet, meets }
 import ./names { Name }
 import ./policy { Rule }
-import ./pricing { Value, is_value_of }
+import ./pricing { Value, are_tolerable, is_value_of }
 
 pub const default_max_groups: Limit = 10
 
@@ -27,7 +27,13 @@ pub type Verdict = authorized | incomplete(Suggestions)
 // An approval that couldn't fill any place, whoever else signed.
 pub data Uncounted { approval: Approval, reason: Reason }
 
-pub type Reason = requester | amendment_requester | dated_later | no_authority
+// An approval gets the first of these that fits.
+pub type Reason =
+  | requester
+  | amendment_requester
+  | dated_later
+  | no_authority                    // even if earlier approvals always stood
+  | signed_before_amendment(Value)  // with the value that was signed
 
 // Decides on the version of the contract that's in force `today`. It fails if the contract names
 // something that the company doesn't list, its amendments' days don't increase, or the value of any
@@ -100,6 +106,21 @@ pub fn decide(
     }
   }
 
+  // **No approval is stretched.** If there's been an amendment since a signature, today's version
+  // costs at most the one that was signed plus the rule's tolerance.
+  claim if succeeds {
+    every finding in result.findings {
+      if finding.fit is some(fit) {
+        every signature in fit.signatures {
+          if (any amendment in contract.amendments { signature.day < amendment.day <= today }) {
+            signed = costs_on(contract, signature.day)
+            are_tolerable(costs_on(contract, today), signed, finding.rule.tolerance_percent)
+          }
+        }
+      }
+    }
+  }
+
   // **Real suggestions.** Each group's approvals would be enough, with those that there are.
   claim if succeeds and result.verdict is :incomplete(suggestions) {
     case = Case { staff: company.staff, history: History.new(contract, today) }
@@ -145,6 +166,14 @@ pub fn decide(
   claim if succeeds {
     case = Case { staff: company.staff, history: History.new(contract, today) }
     lists_objections(case, applicable(case, company.rules), result.uncounted)
+  }
+
+  claim if succeeds {
+    every item in result.uncounted {
+      if item.reason is :signed_before_amendment(value) {
+        is_value_of(costs_on(contract, item.approval.day), value)
+      }
+    }
   }
 
   company.check_contract(contract)
@@ -195,13 +224,18 @@ fn why_uncounted(case: Case, findings: [Finding], approval: Approval) -> Reason?
   if approval.signer == case.history.contract.requester { return :requester }
   if case.history.is_barred(approval.signer) { return :amendment_requester }
   if approval.day > case.history.today { return :dated_later }
+
+  var has_authority = false
   for finding in findings {
     for way in finding.rule.any_of {
-      if not case.possible_signatures(way, [approval]).is_empty() { return none }
+      if case.possible_signatures(way, [approval]).is_empty() { continue }
+      if case.history.lets_stand(finding.rule, approval.day) { return none }
+      has_authority = true
     }
   }
 
-  :no_authority
+  if not has_authority { return :no_authority }
+  :signed_before_amendment(case.history.value_at(approval.day))
 }
 
 spec fn lists_objections(case: Case, rules: [Rule], listed: [Uncounted]) -> Bool {
@@ -217,13 +251,23 @@ spec fn objection(case: Case, rules: [Rule], approval: Approval) -> Reason? {
   if approval.signer == contract.requester { return :requester }
   if has_requested(contract, today, approval.signer) { return :amendment_requester }
   if approval.day > today { return :dated_later }
+  if not (any rule in rules { could_serve(case, rule, approval) }) { return :no_authority }
   has_use = any rule in rules {
-    any way in rule.any_of {
-      any signature: Signature {
-        is_given(signature, [approval]) and is_entitled(case, way, signature)
-      }
-    }
+    could_serve(case, rule, approval) and stands(contract, today, rule, approval.day)
   }
 
-  if has_use { none } else { :no_authority }
+  if has_use {
+    none
+  } else {
+    :signed_before_amendment(case.history.value_at(approval.day))
+  }
+}
+
+// The approval could fill a place of the rule, if earlier approvals always stood.
+spec fn could_serve(case: Case, rule: Rule, approval: Approval) -> Bool {
+  any way in rule.any_of {
+    any signature: Signature {
+      is_given(signature, [approval]) and is_entitled(case, way, signature)
+    }
+  }
 }

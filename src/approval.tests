@@ -1,7 +1,7 @@
 import random { Rng }
 import ./company { Records }
 import ./policy { Place, Way, Ways }
-import ./pricing { Amount, Costs, Renewals, TooLarge }
+import ./pricing { Amount, Costs, Money, Renewals, TooLarge }
 import ./samples { amendment, company_of, january, one, person, post, purchase, rule, stand_in }
 
 fn acme() -> Company {
@@ -151,6 +151,52 @@ test "the reporting line is that of whoever requested the version that was signe
   expect decision.uncounted.map(item => item.approval) == contract.approvals[1..3]
 }
 
+// Both rules want a director. One tolerates a rise of 10%, and the other none.
+fn met_rules(contract: Contract) -> List<Name> {
+  rules = [
+    Rule { ..rule("lenient", [one("director")]), tolerance_percent: 10 },
+    rule("strict", [one("director")]),
+  ]
+
+  company = company_of([person("dora", [post("finance", ["director"])])], rules)
+  findings = decide(company, contract, january(31)).findings
+  findings.filter(finding => finding.fit is not none).map(finding => finding.rule.name)
+}
+
+// Dora signs for 100 on the 2nd, and then there's an amendment each day.
+fn repriced(prices: [Money]) -> Contract {
+  amendments = List.filled_by(prices.size, index => amendment(3 + index, prices[index]))
+  Contract { ..purchase(100, [("dora", 2)]), amendments }
+}
+
+test "an earlier approval counts toward just the rules that tolerate the rise" {
+  expect met_rules(repriced([each(0, 100)])) == ["lenient", "strict"]
+  expect met_rules(repriced([each(100.01, 110)])) == ["lenient"]
+  expect met_rules(repriced([110.01])) == []
+}
+
+test "small rises add up, and versions in between don't matter" {
+  expect met_rules(repriced([104, 108, 112])) == []
+  expect met_rules(repriced([1_000_000, 1, 100])) == ["lenient", "strict"]
+}
+
+test "an approval on an amendment's day is for that amendment" {
+  contract = Contract { ..repriced([1_000_000]), approvals: purchase(1, [("dora", 3)]).approvals }
+  expect met_rules(contract) == ["lenient", "strict"]
+}
+
+test "with an unlimited value, only an approval of today's version counts" {
+  endless = Costs { first_term: 1, renewals: Renewals { price: 1 } }
+  var contract = repriced([1])
+  (was_endless, is_endless) = each((true, false), (false, true), (true, true))
+  if was_endless { contract.costs = endless }
+  if is_endless { contract.amendments[0].costs = endless }
+  expect met_rules(contract) == []
+
+  contract.approvals.push(Approval { signer: "dora", day: january(3) })
+  expect met_rules(contract) == ["lenient", "strict"]
+}
+
 fn suggested(company: Company, contract: Contract, today: Int, limit: Limit = 10) -> Suggestions {
   verdict = decide(company, contract, january(today), limit).verdict
   :incomplete(suggestions) = verdict else panic("the contract is incomplete")
@@ -178,6 +224,11 @@ test "a group has the people with authority today" {
 
 test "someone who signed too early is asked to sign again" {
   expect groups_for(purchase(500, [("sue", 1), ("lee", 19)]), 26) == "dora, lee"
+}
+
+test "someone who signed before a rise is asked to sign again" {
+  contract = purchase(500, [("sue", 1), ("fay", 3)])
+  expect groups_for(Contract { ..contract, amendments: [amendment(3, 501)] }, 3) == "dora, sam, sue"
 }
 
 test "a group meets all of the rules together" {

@@ -1,9 +1,9 @@
 // Works out which places each approval could fill, judged on the day that it was signed.
 import time { Date }
 import ./contract { Approval, has_requested, requester_on }
-import ./history { History }
+import ./history { History, stands }
 import ./names { Name }
-import ./policy { Place, Scope, Way }
+import ./policy { Place, Rule, Scope, Way }
 import ./staff { Post, Staff, StandIn, is_held_on, is_in_line, posts_of, reports_to }
 
 // A contract, and all else that decides who has authority over it.
@@ -20,7 +20,25 @@ pub data Signature {
 
 pub fn Signature.involves(self, person: Str) -> Bool { @signer == person or @holder == person }
 
-// Returns every use that could be made of these approvals, though they may clash with each other.
+// Returns the possible signatures that the rule's tolerance lets stand.
+pub fn Case.standing_signatures(
+  self,
+  rule: Rule,
+  way: Way,
+  approvals: [Approval],
+) -> List<Signature> {
+  claim every signature: Signature {
+    result.has(signature)
+      == (is_given(signature, approvals) and counts_toward(self, rule, way, signature))
+  }
+
+  var signatures = @possible_signatures(way, approvals)
+  signatures.retain(signature => @history.lets_stand(rule, signature.day))
+  signatures
+}
+
+// Returns every use that could be made of these approvals if amendments voided none, though the
+// uses may clash with each other.
 pub fn Case.possible_signatures(self, way: Way, approvals: [Approval]) -> List<Signature> {
   claim every signature in result { is_given(signature, approvals) }
   claim every signature in result { is_entitled(self, way, signature) }
@@ -130,6 +148,11 @@ pub spec fn is_given(signature: Signature, approvals: [Approval]) -> Bool {
   any approval in approvals {
     approval.signer == signature.signer and approval.day == signature.day
   }
+}
+
+pub spec fn counts_toward(case: Case, rule: Rule, way: Way, signature: Signature) -> Bool {
+  is_entitled(case, way, signature)
+    and stands(case.history.contract, case.history.today, rule, signature.day)
 }
 
 // On the day of signing, the signer could act for the holder, who had a post that suits the place.

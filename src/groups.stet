@@ -2,7 +2,7 @@
 part lemmas/groups
 
 import time { Date }
-import ./authority { Case, Signature, is_entitled, is_given }
+import ./authority { Case, Signature, counts_toward, is_given }
 import ./contract { Approval }
 import ./fitting { is_fit }
 import ./judging { Finding, can_meet, meets }
@@ -158,7 +158,7 @@ fn Search.new(case: Case, findings: [Finding], signed: [Approval], today: Date) 
   prove is_everyone(case, everyone, today)
   var needs = findings.filter(finding => finding.fit is none).map(finding => Need {
     rule: finding.rule,
-    pools: finding.rule.any_of.map(way => Pool.new(case, way, signed, everyone)),
+    pools: finding.rule.any_of.map(way => Pool.new(case, finding.rule, way, signed, everyone)),
   })
 
   var usefulness = Map<Name, Int>()
@@ -189,15 +189,15 @@ fn Need.put_useful_first(edit self, usefulness: Map<Name, Int>) {
   }
 }
 
-fn Pool.new(case: Case, way: Way, signed: [Approval], everyone: [Approval]) -> Pool {
+fn Pool.new(case: Case, rule: Rule, way: Way, signed: [Approval], everyone: [Approval]) -> Pool {
   claim result.way == way
   claim every today: Date {
-    if is_everyone(case, everyone, today) { is_pool(case, signed, today, result) }
+    if is_everyone(case, everyone, today) { is_pool(case, rule, signed, today, result) }
   }
 
-  possible = case.possible_signatures(way, everyone)
+  possible = case.standing_signatures(rule, way, everyone)
   helpers = Set.of(possible.map(signature => signature.signer))
-  Pool { way, given: case.possible_signatures(way, signed), possible, helpers }
+  Pool { way, given: case.standing_signatures(rule, way, signed), possible, helpers }
 }
 
 fn Search.split(self, branch: Branch) -> List<Branch> {
@@ -311,7 +311,7 @@ fn Search.propose(self, excluded: [Name], kept: [Name], pins: Pins) -> Group? {
         is_met_with(@case, need.rule, @signed, group + people, @today)
       }
 
-      choices.push(@newcomers(pool, group, excluded) else continue)
+      choices.push(@newcomers(need.rule, pool, group, excluded) else continue)
       idle.retain(name => not pool.helpers.has(name))
     }
 
@@ -346,16 +346,9 @@ fn Search.propose(self, excluded: [Name], kept: [Name], pins: Pins) -> Group? {
 }
 
 // Returns who would have to sign, besides `group`, to fill the pool's places.
-fn Search.newcomers(self, pool: Pool, group: [Name], excluded: [Name]) -> List<Name>? {
-  proved require is_pool(@case, @signed, @today, pool)
-  claim if result is some(people) {
-    every need in @needs {
-      if need.rule.any_of.has(pool.way) {
-        is_met_with(@case, need.rule, @signed, group + people, @today)
-      }
-    }
-  }
-
+fn Search.newcomers(self, rule: Rule, pool: Pool, group: [Name], excluded: [Name]) -> List<Name>? {
+  proved require rule.any_of.has(pool.way) and is_pool(@case, rule, @signed, @today, pool)
+  claim if result is some(people) { is_met_with(@case, rule, @signed, group + people, @today) }
   claim if result is none { is_ruled_out(pool, excluded) }
 
   // The fit favors earlier candidates, so those that need nobody new come first.
@@ -452,14 +445,14 @@ spec fn is_everyone(case: Case, approvals: [Approval], today: Date) -> Bool {
 
 spec fn is_stocked(case: Case, signed: [Approval], today: Date, need: Need) -> Bool {
   need.pools.size == need.rule.any_of.size and every index, pool in need.pools {
-    pool.way == need.rule.any_of[index] and is_pool(case, signed, today, pool)
+    pool.way == need.rule.any_of[index] and is_pool(case, need.rule, signed, today, pool)
   }
 }
 
-spec fn is_pool(case: Case, signed: [Approval], today: Date, pool: Pool) -> Bool {
+spec fn is_pool(case: Case, rule: Rule, signed: [Approval], today: Date, pool: Pool) -> Bool {
   opaque
   every signature: Signature {
-    is_allowed = is_entitled(case, pool.way, signature)
+    is_allowed = counts_toward(case, rule, pool.way, signature)
     pool.given.has(signature) == (is_allowed and is_given(signature, signed))
       and pool.possible.has(signature) == (is_allowed and signature.day == today)
       and (pool.helpers.has(signature.signer) or not pool.possible.has(signature))

@@ -2,7 +2,8 @@
 import time { Date }
 import ./contract { Contract, costs_on, has_requested, is_in_order, requester_on }
 import ./names { Name }
-import ./pricing { TooLarge, Value, is_value_of }
+import ./policy { Rule }
+import ./pricing { TooLarge, Value, are_tolerable, is_value_of }
 
 // An amendment that has taken effect, with the value of the version before it.
 pub data Change { day: Date, requester: Name, replaced: Value }
@@ -53,6 +54,32 @@ pub fn History.requester_at(self, day: Date) -> Str {
 
   count = @contract.amendments.partition_point(amendment => amendment.day <= day)
   if count == 0 { @contract.requester } else { @contract.amendments[count - 1].requester }
+}
+
+// Returns the value that was signed by an approval of that day, which is today at the latest.
+pub fn History.value_at(self, day: Date) -> Value {
+  claim if day <= @today { is_value_of(costs_on(@contract, day), result) }
+
+  next = @changes.get(@changes.partition_point(change => change.day <= day))
+  next?.replaced else @value
+}
+
+// Whether an approval of that day is still good for the rule, as far as the costs go.
+pub fn History.lets_stand(self, rule: Rule, day: Date) -> Bool {
+  claim result == stands(@contract, @today, rule, day)
+
+  if @changes.last() is not some(latest) or latest.day <= day { return true }
+  @value.is_within(rule.tolerance_percent, @value_at(day))
+}
+
+pub spec fn stands(contract: Contract, today: Date, rule: Rule, day: Date) -> Bool {
+  opaque
+  not is_amended_since(contract, today, day)
+    or are_tolerable(costs_on(contract, today), costs_on(contract, day), rule.tolerance_percent)
+}
+
+spec fn is_amended_since(contract: Contract, today: Date, day: Date) -> Bool {
+  any amendment in contract.amendments { day < amendment.day <= today }
 }
 
 pub spec fn has_too_large_version(contract: Contract) -> Bool {

@@ -1,5 +1,5 @@
 // Judges a set of approvals against the table.
-import ./authority { Case, Signature, is_entitled, is_given }
+import ./authority { Case, Signature, counts_toward, is_given }
 import ./contract { Approval }
 import ./fitting { is_fit }
 import ./policy { Rule, Way, applies }
@@ -34,7 +34,7 @@ pub fn meet(case: Case, rule: Rule, approvals: [Approval]) -> Fit? {
   claim (result is not none) == can_meet(case, rule, approvals)
 
   for way in rule.any_of {
-    if fitting.fit(way, case.possible_signatures(way, approvals)) is some(signatures) {
+    if fitting.fit(way, case.standing_signatures(rule, way, approvals)) is some(signatures) {
       return Fit { way, signatures }
     }
   }
@@ -76,6 +76,6 @@ pub spec fn meets(case: Case, rule: Rule, approvals: [Approval], fit: Fit) -> Bo
   rule.any_of.has(fit.way)
     and is_fit(fit.way, fit.signatures)
     and every signature in fit.signatures {
-      is_given(signature, approvals) and is_entitled(case, fit.way, signature)
+      is_given(signature, approvals) and counts_toward(case, rule, fit.way, signature)
     }
 }

@@ -141,22 +141,31 @@ fn can_seat(choices: [List<Seat>], taken: [Seat], separate_departments: Bool) ->
   })
 }
 
+fn World.stands(self, approval: Approval, rule: Rule) -> Bool {
+  version = @version_on(approval.day)
+  if version.number >= @version_on(@today).number { return true }
+  signed = cents_of(version.costs) else return false
+  @cents() is some(cents) and cents <= signed + signed * rule.tolerance_percent.units / 10_000
+}
+
 fn World.can_meet(self, rule: Rule, approvals: [Approval]) -> Bool {
+  standing = approvals.filter(approval => @stands(approval, rule))
   rule.any_of.any(way => {
-    choices = way.all_of.flat_map(place => List.filled(place.count, @seats(place, approvals)))
+    choices = way.all_of.flat_map(place => List.filled(place.count, @seats(place, standing)))
     can_seat(choices, [], way.separate_departments)
   })
 }
 
 // Whether the contract's approvals can fill the places in just this way.
-fn World.allows(self, fit: Fit) -> Bool {
+fn World.allows(self, rule: Rule, fit: Fit) -> Bool {
+  standing = @contract.approvals.filter(approval => @stands(approval, rule))
   var choices = List<List<Seat>>()
   for index, place in fit.way.all_of {
     signatures = fit.signatures.filter(signature => signature.place == index)
     if signatures.size != place.count { return false }
     for signature in signatures {
       Signature { signer, day, holder, department, .. } = signature
-      seats = @seats(place, @contract.approvals.filter(approval => approval.day == day))
+      seats = @seats(place, standing.filter(approval => approval.day == day))
       choices.push(seats.filter(seat => seat == Seat { signer, holder, department }))
     }
   }
@@ -169,8 +178,13 @@ fn World.objection(self, approval: Approval) -> Reason? {
   if approval.signer == @contract.requester { return :requester }
   if @requesters().has(approval.signer) { return :amendment_requester }
   if approval.day > @today { return :dated_later }
-  places = @rules_to_meet().flat_map(rule => rule.any_of).flat_map(way => way.all_of)
-  if places.all(place => @seats(place, [approval]) == []) { :no_authority } else { none }
+  served = @rules_to_meet().filter(rule => {
+    rule.any_of.flat_map(way => way.all_of).any(place => @seats(place, [approval]) != [])
+  })
+
+  if served == [] { return :no_authority }
+  if served.any(rule => @stands(approval, rule)) { return none }
+  :signed_before_amendment(value_of(@version_on(approval.day)))
 }
 
 fn World.objections(self) -> List<Reason> {
@@ -200,6 +214,7 @@ const everyone: List<Name> = ["ann", "bob", "cy", "dee", "eve", "flo", "rae"]
 const departments: List<Name> = ["sales", "finance", "legal"]
 const categories: List<Name> = ["goods", "software"]
 const roles: List<Name> = ["manager", "director"]
+const tolerances: List<Percent> = [0, 33.33, 33.34, 49.99, 50, 100, 300]
 const increases: List<Percent> = [0, 0.01, 50]
 
 fn pick<T: Copy + Owned>(edit rng: Rng, items: [T]) -> T { items[rng.below(items.size)] }
@@ -301,10 +316,17 @@ fn random_world(edit rng: Rng) -> World {
 // Amendments fall before, on and after the days of the approvals and of the decision.
 fn random_amended_world(edit rng: Rng) -> World {
   var world = random_world(edit rng)
+  for edit rule in world.rules { rule.tolerance_percent = pick(edit rng, tolerances) }
   for day in 1..=7 {
     if rng.below(3) > 0 { continue }
     requester = if rng.below(3) == 0 { pick(edit rng, everyone) } else { world.contract.requester }
-    costs = random_costs(edit rng)
+    var costs = random_costs(edit rng)
+    if rng.below(2) == 0 {
+      // It's a small rise, which only some tolerances allow.
+      costs = world.version_on(january(day)).costs
+      costs.one_off += 1
+    }
+
     world.contract.amendments.push(Amendment { day: january(day), requester, costs })
   }
 
@@ -328,7 +350,7 @@ fn compare_details(world: World, decision: Decision) {
   expect decision.findings.map(finding => finding.rule) == world.rules_to_meet()
   for finding in decision.findings {
     match finding.fit {
-      some(fit) => expect finding.rule.any_of.has(fit.way) and world.allows(fit)
+      some(fit) => expect finding.rule.any_of.has(fit.way) and world.allows(finding.rule, fit)
       none => expect not world.can_meet(finding.rule, world.contract.approvals)
     }
   }
@@ -404,4 +426,12 @@ test "so does a fixed run of amended contracts" {
   expect outcomes.count(groups => groups.any(group => group.is_empty())) > 100
   expect outcomes.count(groups => groups.size > 3) > 100
   expect worlds.count(world => world.objections().has(:amendment_requester)) > 100
+  expect worlds.count(world => {
+    world.objections().any(reason => reason is :signed_before_amendment(_))
+  }) > 100
+
+  // Some approvals stand for one rule and not for another.
+  expect worlds.count(world => world.contract.approvals.any(approval => {
+    Set.of(world.rules_to_meet().map(rule => world.stands(approval, rule))).size == 2
+  })) > 50
 }

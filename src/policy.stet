@@ -2,7 +2,7 @@
 import json { Json }
 import ./contract { Contract }
 import ./names { Name }
-import ./pricing { Money, Value }
+import ./pricing { Money, Percent, Value }
 
 pub data Rule is Json {
   name: Name,
@@ -11,6 +11,7 @@ pub data Rule is Json {
   over: Money? = none,
   up_to: Money? = none,
   is_extra: Bool = false,  // An extra rule, such as a legal review, is never enough by itself.
+  tolerance_percent: Percent = 0,  // how far an amendment may raise the value that was signed
   any_of: Ways,
 } where has_room_between(over, up_to), "`over` must be less than `up_to`"
 

@@ -33,3 +33,13 @@ test "a rule that needs nobody, or can never apply, can't be read" {
 
   expect json.decode_strict<Rule>("\{\"name\": \"x\", {fields}}") fails json.Error { .. }
 }
+
+fn read_tolerance(percent: Str) -> Percent {
+  start = `{"name": "x", "any_of": [{"all_of": [{"role": "director"}]}], "tolerance_percent": `
+  json.decode_strict<Rule>(start + percent + "}").tolerance_percent
+}
+
+test "a tolerance is at least 0, and has up to two decimal places" {
+  expect read_tolerance("0") == 0 and read_tolerance("250.25") == 250.25
+  expect read_tolerance(each("-0.01", "0.001")) fails json.Error { .. }
+}

@@ -33,6 +33,13 @@ pub fn Value.exceeds(self, limit: Money) -> Bool {
 // 100%, in the units of a Percent.
 const whole = 10_000
 
+// Whether this is at most `base` plus that percentage of it. It never is if either is unlimited.
+pub fn Value.is_within(self, tolerance: Percent, base: Value) -> Bool {
+  :exactly(amount) = self else return false
+  :exactly(start) = base else return false
+  (i128(amount.units) - start.units) * whole <= i128(start.units) * tolerance.units
+}
+
 // The price of a renewal in cents, counting from 0. Each increase is rounded up to a cent.
 spec fn renewal_cents(renewals: Renewals, index: Int) -> Int {
   claim result >= renewals.price.units
@@ -80,6 +87,13 @@ pub spec fn is_value_of(costs: Costs, value: Value) -> Bool {
     :exactly(total) => not is_endless(costs) and total.units == total_cents(costs)
     :unlimited => is_endless(costs)
   }
+}
+
+// Both have an end, and `costs` come to at most `base` plus that percentage of it.
+pub spec fn are_tolerable(costs: Costs, base: Costs, tolerance: Percent) -> Bool {
+  not is_endless(costs)
+    and not is_endless(base)
+    and total_cents(costs) * 10_000 <= total_cents(base) * (10_000 + tolerance.units)
 }
 
 pub fn value_of(costs: Costs) -> Value fails TooLarge {

@@ -41,3 +41,24 @@ test "a total is refused only once it doesn't fit" {
   expect value_of(Costs { first_term: most }) == :exactly(most)
   expect value_of(Costs { first_term: most, one_off: 0.01 }) fails TooLarge {}
 }
+
+fn cents(count: Int) -> Value { :exactly(Amount.units(count)) }
+
+test "a tolerance is compared exactly, without rounding" {
+  expect cents(6_600_000).is_within(10, cents(6_000_000))
+  expect not cents(6_600_001).is_within(10, cents(6_000_000))
+  expect cents(10_001).is_within(0.01, cents(10_000))
+  expect not cents(10_000).is_within(0.01, cents(9_999))
+  expect cents(each(0, 5)).is_within(0, cents(5)) and not cents(6).is_within(0, cents(5))
+}
+
+test "a tolerance copes with the largest and smallest amounts" {
+  most = Int.max_value()
+  widest: Percent = Hundredths.units(most)
+  expect cents(most).is_within(each(0, widest), cents(most))
+  expect not cents(most).is_within(0, cents(most - 1))
+  expect cents(0).is_within(0, cents(each(0, most)))
+  expect not cents(1).is_within(widest, cents(0))
+  expect not Value.unlimited.is_within(widest, each(cents(most), :unlimited))
+  expect not cents(0).is_within(widest, :unlimited)
+}

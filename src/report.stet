@@ -81,11 +81,15 @@ fn describe_place(place: Place) -> Text {
   }
 }
 
-table explain(reason: Reason) -> Str {
-  :requester           => "requested the contract"
-  :amendment_requester => "requested an amendment"
-  :dated_later         => "that day hasn't come yet"
-  :no_authority        => "had no authority over this contract that day"
+fn explain(reason: Reason) -> Text {
+  match reason {
+    :requester => "requested the contract"
+    :amendment_requester => "requested an amendment"
+    :dated_later => "that day hasn't come yet"
+    :no_authority => "had no authority over this contract that day"
+    :signed_before_amendment(value) =>
+      "signed before an amendment, when the value was {describe_value(value)}"
+  }
 }
 
 fn describe_suggestions(suggestions: Suggestions) -> Text {
