@@ -184,3 +184,263 @@ test "a contract can't name its requester twice" with scenarios {
     expect check() == refusal(`contract.json: "requester": appears twice`)
   })
 }
+
+const tolerant_company: Str = embed "../test/tolerant_company.json"
+
+// Runs the command on a contract of Rae's. The purchase rules tolerate 10%, and legal review none.
+fn expect_result(category: Str, fields: Str, expected: CommandResult) {
+  contract =
+    `{"department": "Sales", "requester": "Rae", ` + "\"category\": \"{category}\", {fields}}"
+  files = [("company.json", tolerant_company.bytes), ("contract.json", contract.bytes)]
+  scenarios.run(main, autostart: false, files: files, () => {
+    expect run_command("company.json contract.json --on 2027-01-07") == expected
+  })
+}
+
+test "approvals stand up to the tolerance, and a later amendment has no effect yet" with scenarios {
+  fields = `
+    "costs": {"first_term": 60000},
+    "amendments": [
+      {"day": "2027-01-06", "requester": "Rae",
+        "costs": {"first_term": 22000, "renewals": {"price": 22000, "times": 2}}},
+      {"day": "2027-01-08", "requester": "Fay", "costs": {"first_term": 900000}}
+    ],
+    "approvals": [
+      {"signer": "Sam", "day": "2027-01-04"},
+      {"signer": "Fay", "day": "2027-01-04"}
+    ]
+    `
+
+  stdout = """
+    authorized
+    Value: 66,000.00
+    Amended on 2027-01-06 by Rae, from 60,000.00
+
+    Large purchases: met
+      Fay as manager (Finance) on 2027-01-04
+      Sam as manager (Sales) on 2027-01-04
+
+    """
+
+  expect_result("goods", fields, CommandResult { exit_code: 0, stdout })
+}
+
+test "a cent over the tolerance voids the oldest approval, and not a later one" with scenarios {
+  fields = `
+    "costs": {"first_term": 60000},
+    "amendments": [
+      {"day": "2027-01-05", "requester": "Rae", "costs": {"first_term": 63000}},
+      {"day": "2027-01-07", "requester": "Rae", "costs": {"first_term": 66000.01}}
+    ],
+    "approvals": [
+      {"signer": "Sam", "day": "2027-01-04"},
+      {"signer": "Fay", "day": "2027-01-05"}
+    ]
+    `
+
+  stdout = """
+    incomplete
+    Value: 66,000.01
+    Amended on 2027-01-05 by Rae, from 60,000.00
+    Amended on 2027-01-07 by Rae, from 63,000.00
+
+    Large purchases: not met. It needs one of:
+      director
+      2 x manager, from separate departments
+
+    Not counted:
+      Sam on 2027-01-04: signed before an amendment, when the value was 60,000.00
+
+    Any one of these groups could complete the approval by signing today:
+      Dora
+      Sam
+
+    """
+
+  expect_result("goods", fields, CommandResult { exit_code: 1, stdout })
+}
+
+test "a rise can pass a stand-in's limit, and each rule has its own tolerance" with scenarios {
+  fields = `
+    "costs": {"first_term": 60000},
+    "amendments": [
+      {"day": "2027-01-06", "requester": "Rae", "costs": {"first_term": 65000}}
+    ],
+    "approvals": [
+      {"signer": "Sam", "day": "2027-01-04"},
+      {"signer": "Ivan", "day": "2027-01-04"},
+      {"signer": "Lee", "day": "2027-01-04"}
+    ]
+    `
+
+  stdout = """
+    incomplete
+    Value: 65,000.00
+    Amended on 2027-01-06 by Rae, from 60,000.00
+
+    Large purchases: not met. It needs one of:
+      director
+      2 x manager, from separate departments
+
+    Legal review: not met. It needs one of:
+      counsel
+
+    Not counted:
+      Ivan on 2027-01-04: had no authority over this contract that day
+      Lee on 2027-01-04: signed before an amendment, when the value was 60,000.00
+
+    Any one of these groups could complete the approval by signing today:
+      Dora + Lee
+      Fay + Lee
+
+    """
+
+  expect_result("software", fields, CommandResult { exit_code: 1, stdout })
+}
+
+test "a cut in price lets approvals count under today's rule and limits" with scenarios {
+  fields = `
+    "costs": {"first_term": 24000},
+    "amendments": [
+      {"day": "2027-01-05", "requester": "Rae", "costs": {"first_term": 90000}},
+      {"day": "2027-01-06", "requester": "Rae", "costs": {"first_term": 26000}}
+    ],
+    "approvals": [
+      {"signer": "Sam", "day": "2027-01-04"},
+      {"signer": "Ivan", "day": "2027-01-05"}
+    ]
+    `
+
+  stdout = """
+    authorized
+    Value: 26,000.00
+    Amended on 2027-01-05 by Rae, from 24,000.00
+    Amended on 2027-01-06 by Rae, from 90,000.00
+
+    Large purchases: met
+      Sam as manager (Sales) on 2027-01-04
+      Ivan for Fay as manager (Finance) on 2027-01-05
+
+    """
+
+  expect_result("goods", fields, CommandResult { exit_code: 0, stdout })
+}
+
+test "an amendment's requester doesn't count, in person or through a stand-in" with scenarios {
+  fields = `
+    "costs": {"first_term": 60000},
+    "amendments": [
+      {"day": "2027-01-05", "requester": "Fay", "costs": {"first_term": 59000}},
+      {"day": "2027-01-06", "requester": "Rae", "costs": {"first_term": 58000}}
+    ],
+    "approvals": [
+      {"signer": "Fay", "day": "2027-01-04"},
+      {"signer": "Sam", "day": "2027-01-04"},
+      {"signer": "Ivan", "day": "2027-01-07"}
+    ]
+    `
+
+  stdout = """
+    incomplete
+    Value: 58,000.00
+    Amended on 2027-01-05 by Fay, from 60,000.00
+    Amended on 2027-01-06 by Rae, from 59,000.00
+
+    Large purchases: not met. It needs one of:
+      director
+      2 x manager, from separate departments
+
+    Not counted:
+      Fay on 2027-01-04: requested an amendment
+      Ivan on 2027-01-07: had no authority over this contract that day
+
+    Any one of these groups could complete the approval by signing today:
+      Dora
+
+    """
+
+  expect_result("goods", fields, CommandResult { exit_code: 1, stdout })
+}
+
+test "the requester's manager is that of the version that was signed" with scenarios {
+  fields = `
+    "costs": {"first_term": 20000},
+    "amendments": [
+      {"day": "2027-01-06", "requester": "Ivan", "costs": {"first_term": 23000}}
+    ],
+    "approvals": [
+      {"signer": "Sam", "day": "2027-01-04"},
+      {"signer": "Fay", "day": "2027-01-04"},
+      {"signer": "Sam", "day": "2027-01-06"}
+    ]
+    `
+
+  stdout = """
+    incomplete
+    Value: 23,000.00
+    Amended on 2027-01-06 by Ivan, from 20,000.00
+
+    Small purchases: not met. It needs one of:
+      manager to whom the requester reports
+
+    Not counted:
+      Sam on 2027-01-04: signed before an amendment, when the value was 20,000.00
+      Fay on 2027-01-04: had no authority over this contract that day
+      Sam on 2027-01-06: had no authority over this contract that day
+
+    Any one of these groups could complete the approval by signing today:
+      Fay
+
+    """
+
+  expect_result("goods", fields, CommandResult { exit_code: 1, stdout })
+}
+
+test "an approval of an unlimited value doesn't outlive an amendment" with scenarios {
+  fields = `
+    "costs": {"first_term": 10, "renewals": {"price": 10}},
+    "amendments": [
+      {"day": "2027-01-06", "requester": "Rae",
+        "costs": {"first_term": 10, "renewals": {"price": 9000}}}
+    ],
+    "approvals": [
+      {"signer": "Dora", "day": "2027-01-04"}
+    ]
+    `
+
+  stdout = """
+    incomplete
+    Value: unlimited, since it renews until it's canceled
+    Amended on 2027-01-06 by Rae, from unlimited
+
+    Large purchases: not met. It needs one of:
+      director
+      2 x manager, from separate departments
+
+    Not counted:
+      Dora on 2027-01-04: signed before an amendment, when the value was unlimited
+
+    Any one of these groups could complete the approval by signing today:
+      Dora
+      Fay + Sam
+
+    """
+
+  expect_result("goods", fields, CommandResult { exit_code: 1, stdout })
+}
+
+test "two amendments on one day are refused" with scenarios {
+  fields = `
+    "costs": {"first_term": 60000},
+    "amendments": [
+      {"day": "2027-01-06", "requester": "Rae", "costs": {"first_term": 61000}},
+      {"day": "2027-01-06", "requester": "Rae", "costs": {"first_term": 62000}}
+    ],
+    "approvals": [
+      {"signer": "Dora", "day": "2027-01-04"}
+    ]
+    `
+
+  message = "contract.json: the amendment of 2027-01-06 isn't later than the one before it"
+  expect_result("goods", fields, refusal(message))
+}
