@@ -1,5 +1,6 @@
 #!/usr/bin/env python3
 """Runs the built program on a company of 50,000 people, of whom 5,000 are managers."""
+import datetime
 import json
 import os
 import subprocess
@@ -31,7 +32,7 @@ def way(separate=False, **counts):
     return {"all_of": places, "separate_departments": separate}
 
 
-def run(rules, signers, *options):
+def run(rules, signers, *options, amendments=(), signed_on="2027-01-06"):
     company = {
         "departments": DEPARTMENTS,
         "categories": ["goods"],
@@ -43,7 +44,8 @@ def run(rules, signers, *options):
         "department": DEPARTMENTS[0],
         "requester": f"p{SIZE - 1}",
         "costs": {"first_term": 1},
-        "approvals": [{"signer": signer, "day": "2027-01-06"} for signer in signers],
+        "amendments": amendments,
+        "approvals": [{"signer": signer, "day": signed_on} for signer in signers],
     }
     for name, contents in [("company.json", company), ("contract.json", contract)]:
         with open(name, "w") as file:
@@ -85,3 +87,20 @@ done = run([[way(True, manager=len(DEPARTMENTS) + 1)]], [])
 assert done.returncode == 1 and "No group could" in done.stdout, done.stdout
 
 assert run([[way(True, manager=10)]], list(PEOPLE)).returncode == 0
+
+# Each of 20,000 amendments has its own requester, and adds 1.00. The last is on 2027-01-06.
+AMENDMENTS = [
+    {
+        "day": str(datetime.date(2027, 1, 6) - datetime.timedelta(days=19_999 - number)),
+        "requester": f"p{number}",
+        "costs": {"first_term": 2 + number},
+    }
+    for number in range(20_000)
+]
+rules = [[way(True, manager=10)]]
+assert run(rules, list(PEOPLE), amendments=AMENDMENTS).returncode == 0
+
+done = run(rules, list(PEOPLE), amendments=AMENDMENTS, signed_on="2027-01-05")
+assert done.returncode == 1 and done.stdout.endswith("(and other groups)\n"), done.stderr
+assert done.stdout.count("\nAmended on ") == done.stdout.count("requested an amendment") == 20_000
+assert "p20000 on 2027-01-05: signed before an amendment, when the value was 20,000.00" in done.stdout

@@ -11,7 +11,7 @@ stet add "$here/.." acme/signatures
 cat > src/main.stet <<'END'
 import json
 import time { Date }
-import acme/signatures { Company, Contract, Costs, Records, Renewals }
+import acme/signatures { Amendment, Change, Company, Contract, Costs, Records, Renewals }
 
 const demo_company: Str = embed "company.json"
 const demo_contract: Str = embed "contract.json"
@@ -36,9 +36,29 @@ fn main() {
   _ = signatures.decide(company, contract, today) catch signatures.Problem(problem) {
     Console.print("{problem}")
   }
+
+  // The decision has the facts of an amendment.
+  var amended = json.decode_strict<Contract>(demo_contract)
+  amended.amendments = [Amendment { day: today, requester: "Rae", costs: Costs { first_term: 70000 } }]
+  decision = signatures.decide(company, amended, today)
+  for change in decision.changes {
+    Change { day, requester, replaced } = change
+    if replaced is :exactly(amount) { Console.print("{requester} replaced {amount} on {day}") }
+  }
+
+  for item in decision.uncounted {
+    if item.reason is :signed_before_amendment(:exactly(amount)) {
+      Console.print("{item.approval.signer} signed for {amount}")
+    }
+  }
 }
 END
 
 cp "$here/../demo/company.json" "$here/../demo/contract.json" src
 stet run src/main.stet > out
-printf 'Dora and Lee\nthe company lists no person called Zed\n' | diff - out
+diff - out <<'END'
+Dora and Lee
+the company lists no person called Zed
+Rae replaced 61500.00 on 2027-01-06
+Sam signed for 61500.00
+END
