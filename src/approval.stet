@@ -10,7 +10,7 @@ import ./history { Change, History, has_too_large_version, lists_changes, stands
 import ./judging { Finding, applicable, are_enough, can_meet, meets }
 import ./names { Name }
 import ./policy { Rule }
-import ./pricing { Value, are_tolerable, is_value_of }
+import ./pricing { Percent, Value, is_value_of }
 
 pub const default_max_groups: Limit = 10
 
@@ -113,8 +113,11 @@ pub fn decide(
       if finding.fit is some(fit) {
         every signature in fit.signatures {
           if (any amendment in contract.amendments { signature.day < amendment.day <= today }) {
-            signed = costs_on(contract, signature.day)
-            are_tolerable(costs_on(contract, today), signed, finding.rule.tolerance_percent)
+            every signed: Value {
+              if is_value_of(costs_on(contract, signature.day), signed) {
+                is_at_most(result.value, signed, finding.rule.tolerance_percent)
+              }
+            }
           }
         }
       }
@@ -168,6 +171,7 @@ pub fn decide(
     lists_objections(case, applicable(case, company.rules), result.uncounted)
   }
 
+  // One that's from before an amendment is listed with the value that it was for.
   claim if succeeds {
     every item in result.uncounted {
       if item.reason is :signed_before_amendment(value) {
@@ -181,6 +185,7 @@ pub fn decide(
   History { value, changes, .. } = case.history
   signed = contract.signed_by(today)
   findings = judging.judge(case, company.rules, signed)
+  prove has_requested(contract, today, contract.requester)
   uncounted = list_uncounted(case, findings)
 
   if judging.is_authorized(findings) {
@@ -202,6 +207,13 @@ pub fn decide(
 // This doesn't call `Signature.involves`, so that a slip there can't change the claim too.
 spec fn has_part_in(person: Name, signature: Signature) -> Bool {
   person == signature.signer or person == signature.holder
+}
+
+// This doesn't call `are_tolerable`, so that a slip there can't change both claims.
+spec fn is_at_most(value: Value, signed: Value, extra: Percent) -> Bool {
+  :exactly(now) = value else return false
+  :exactly(then) = signed else return false
+  (now.units - then.units) * 100 * 100 <= then.units * extra.units
 }
 
 spec fn completes(case: Case, rules: [Rule], group: [Name], today: Date) -> Bool {
@@ -227,15 +239,23 @@ fn why_uncounted(case: Case, findings: [Finding], approval: Approval) -> Reason?
 
   var has_authority = false
   for finding in findings {
-    for way in finding.rule.any_of {
-      if case.possible_signatures(way, [approval]).is_empty() { continue }
-      if case.history.lets_stand(finding.rule, approval.day) { return none }
-      has_authority = true
-    }
+    if not has_place_for(case, finding.rule, approval) { continue }
+    if case.history.lets_stand(finding.rule, approval.day) { return none }
+    has_authority = true
   }
 
   if not has_authority { return :no_authority }
   :signed_before_amendment(case.history.value_at(approval.day))
+}
+
+fn has_place_for(case: Case, rule: Rule, approval: Approval) -> Bool {
+  claim result == could_serve(case, rule, approval)
+
+  for way in rule.any_of {
+    if not case.possible_signatures(way, [approval]).is_empty() { return true }
+  }
+
+  false
 }
 
 spec fn lists_objections(case: Case, rules: [Rule], listed: [Uncounted]) -> Bool {
@@ -265,6 +285,7 @@ spec fn objection(case: Case, rules: [Rule], approval: Approval) -> Reason? {
 
 // The approval could fill a place of the rule, if earlier approvals always stood.
 spec fn could_serve(case: Case, rule: Rule, approval: Approval) -> Bool {
+  opaque
   any way in rule.any_of {
     any signature: Signature {
       is_given(signature, [approval]) and is_entitled(case, way, signature)
