@@ -32,6 +32,21 @@ Sam has signed, and also stands in for Fay, but can't be both managers. Lee sign
 
 `--on` is the day to decide for, which is otherwise today. `--groups N` asks for up to N groups in place of 10. The command exits with 0 for authorized, 1 for incomplete, 2 for wrong input and 3 if the report couldn't be written.
 
+## Amendments
+
+When a price changes, add an amendment to the contract, and keep its original `costs` and its approvals. Overwriting the costs would let the old approvals authorize the new price.
+
+```json
+"amendments": [{"day": "2027-01-06", "requester": "Rae", "costs": {"first_term": 66000}}]
+```
+
+An amendment's costs replace the earlier ones whole, and the days have to strictly increase. The version on a day is the last amendment dated on or before it, or else the original. The decision is on today's version, the one on the day that's decided for. The report lists each amendment up to that one, with the value that it replaced.
+
+- An approval is for the version on its own day. It counts toward a rule for a later version only if today's value is at most the value signed plus the rule's `tolerance_percent` of it, which is 0 by default. Otherwise the signer has to sign again.
+- Whoever requested any version up to today's can't be an approver, even by an approval that they gave earlier.
+
+**Warning: an approval that's dated on an amendment's day is for that amendment,** even if it was given earlier that day. If a director approves 30,000 in the morning, an amendment to 3,000,000 with the same date has that approval. So date an amendment after every approval that was given without seeing it, and never backdate one.
+
 ## The library
 
 Add it to your project with `stet add DIR acme/signatures`, where DIR is this folder and `acme` is any scope you like. Check a company's records once with `Company.new`, and call `decide` for each contract. The library uses no files and no clock.
@@ -51,11 +66,11 @@ pub fn who_to_ask(company_json: Str, contract_json: Str, today: Date) -> Text {
 }
 ```
 
-A decision also has the value, who filled each place of each rule, and the approvals that didn't count. signatures.stet lists the types.
+A decision also has the value, the amendments up to today's (`changes`), who filled each place of each rule, and the approvals that didn't count. signatures.stet lists the types.
 
 ## The input
 
-The files in demo/ show the layout. Fields in brackets may be left out, and an unknown field is refused. Amounts are in one currency, with up to two decimal places. `from` and `until` include their days.
+The files in demo/ show the layout. Fields in brackets may be left out, and an unknown field is refused. Amounts are in one currency. They and percentages are at least 0, with up to two decimal places. `from` and `until` include their days.
 
 | Record | Fields |
 |-|-|
@@ -63,10 +78,11 @@ The files in demo/ show the layout. Fields in brackets may be left out, and an u
 | person | `posts`, which can't overlap, [`stands_in_for`] |
 | post | `from`, [`until`], `department`, [`roles`], [`reports_to`] |
 | stand-in | `person`, `from`, `until`, [`up_to`], the highest value that it covers |
-| rule | `name`, [`categories`], [`departments`], [`over`], [`up_to`], [`is_extra`], `any_of`, a list of ways |
+| rule | `name`, [`categories`], [`departments`], [`over`], [`up_to`], [`is_extra`], [`tolerance_percent`], `any_of`, a list of ways |
 | way | `all_of`, a list of places, [`separate_departments`] |
 | place | `role`, [`count`], [`from`] |
-| contract | `category`, `department`, `requester`, `costs`, [`approvals`], each a `signer` and a `day` |
+| contract | `category`, `department`, `requester`, `costs`, [`amendments`], [`approvals`], each a `signer` and a `day` |
+| amendment | `day`, `requester`, `costs` |
 | costs | `first_term`, [`one_off`], [`renewals`] |
 | renewals | `price` of the first one, [`increase_percent`] for each after it, [`times`] |
 
@@ -74,32 +90,34 @@ The files in demo/ show the layout. Fields in brackets may be left out, and an u
 - Mark a side condition, such as a legal review, with `"is_extra": true`. It then can't authorize a contract that no other rule covers.
 - A place's `from` is `"anywhere"` (the default), `{"department": "Legal"}`, `"contract_department"`, `"requesters_manager"` or `"above_requester"`.
 - Without `times`, a contract renews until it's canceled. Unless that's free, its value is above every limit.
+- Where names can look alike, use staff numbers in their place. O'Neil with a straight and a curly apostrophe are two people, and so are Rae and Rae with a Cyrillic "a". If the company lists both, one can approve the other's contract.
 
 NOTES.md has the finer rules, and the choices that were made where SPEC.md is silent.
 
 ## What's proved, and what's only tested
 
 **Proved,** for every decision that `decide` returns:
-- The value is all that the contract can cost, to the cent. It's unlimited just when paid renewals have no end.
-- The rules that it reports are exactly those that apply. Each is shown as met just when the signers can be arranged to fill all the places of one of its ways, by approvals that aren't dated after the day of the decision.
+- The value is all that today's version can cost, to the cent. It's unlimited just when paid renewals have no end. Each amendment up to today's is listed, oldest first, with its day, its requester and the value that it replaced.
+- The rules that it reports are exactly those that apply to that value. Each is shown as met just when the signers can be arranged to fill all the places of one of its ways, by approvals that stand for that rule and aren't dated after the day of the decision.
+- An approval of an earlier version stands for a rule just when neither value is unlimited, and today's is at most the value signed plus the rule's tolerance. That holds however many amendments there are.
 - It's authorized just when every rule that it reports is shown as met, and one of them isn't extra.
-- Nobody fills two places in a joint approval, and the requester fills none, by their own hand, as a stand-in or through one. Where departments have to be separate, they are.
-- Each place is filled by someone who held a post on the day they signed, and who on that day either had the role, or was a stand-in, within any limit on value, for someone who had it. Whoever had the role meets the place's `from`, by their department and the reporting lines of that day.
-- Each suggested group would complete the approval by signing on the day of the decision, and no smaller part of it would. If anybody could complete it that day, a group is suggested.
+- Nobody fills two places in a joint approval, and nobody who requested the contract or an amendment up to today's fills any, by their own hand, as a stand-in or through one. Where departments have to be separate, they are.
+- Each place is filled by someone who held a post on the day they signed, and who on that day either had the role, or was a stand-in, with today's value within any limit, for someone who had it. Whoever had the role meets the place's `from`, by their department and the reporting lines of that day, above whoever requested the version that was signed.
+- Each suggested group would complete the approval of today's version by signing on the day of the decision, and no smaller part of it would. If anybody could complete it that day, a group is suggested.
 - The list of groups says that it's cut short only if it has reached its limit. Otherwise, any people who could complete the approval include a group that's listed.
-- The approvals listed as not counted are exactly the requester's, those dated later and those that could fill no place, each with its reason.
+- The approvals listed as not counted are exactly those of these requesters, those dated later and those that could fill no place of a rule for which they stand. Each has the first reason that fits, and one that was signed before an amendment has the value that it was for.
 
 **Proved** of the code around it:
 - A `Company` has just the people, rules, departments and categories that it was given, and nobody in it has two posts on one day.
-- `decide` refuses a contract just when it names a person, department or category that the company doesn't list, or its value is too large to work out.
+- `decide` refuses a contract just when it names a person, department or category that the company doesn't list, its amendments' days don't strictly increase, or the value of any version is too large to work out.
 - The report's first line is the verdict. Once the command has accepted its options, it exits with 0 only for a contract that `decide` authorized, and with 1 only for one that it found incomplete.
 
 **Where the proofs stop:**
 - They cover calls that return, and don't show that a call ends, how long it takes, or that it can't panic. Indexes, sums and the flow network's edges are checked as the program runs. No rule above rests on such a check.
-- They start from the records once those have been read. Two different names are two people, or two departments.
+- They start from the records once those have been read. Two different names are two people, or two departments, and the dates of approvals and amendments are taken as true.
 - The network flow that steers the search isn't proved, and isn't trusted. Its choice of signers, or its word that the places can't be filled, is only taken if a proved check agrees, and otherwise the search goes on.
 
-**Only tested,** on random companies: that the groups are in order, with none listed twice and no name twice in one; that a list which says it's cut short really has more; that a loop in the reporting lines is refused, and sound records aren't; that two spellings of one name are refused; and that the check agrees with the flow, which keeps the search fast. A brute-force model also checks whole decisions, in case a claim misstates a rule.
+**Only tested,** on random companies: that the groups are in order, with none listed twice and no name twice in one; that a list which says it's cut short really has more; that a loop in the reporting lines is refused, and sound records aren't; that two spellings of one name are refused; and that the check agrees with the flow, which keeps the search fast. A brute-force model also checks whole decisions, with and without amendments, in case a claim misstates a rule.
 
 **Only tested,** by examples: reading the files and options, refusing other bad input, the day that the command decides for, and the rest of the report.
 
