@@ -112,13 +112,7 @@ pub fn decide(
     every finding in result.findings {
       if finding.fit is some(fit) {
         every signature in fit.signatures {
-          if (any amendment in contract.amendments { signature.day < amendment.day <= today }) {
-            every signed: Value {
-              if is_value_of(costs_on(contract, signature.day), signed) {
-                is_at_most(result.value, signed, finding.rule.tolerance_percent)
-              }
-            }
-          }
+          is_unstretched(contract, today, result.value, finding.rule, signature.day)
         }
       }
     }
@@ -186,6 +180,7 @@ pub fn decide(
   signed = contract.signed_by(today)
   findings = judging.judge(case, company.rules, signed)
   prove has_requested(contract, today, contract.requester)
+  proof standing_is_unstretched(contract, today, value)
   uncounted = list_uncounted(case, findings)
 
   if judging.is_authorized(findings) {
@@ -209,7 +204,23 @@ spec fn has_part_in(person: Name, signature: Signature) -> Bool {
   person == signature.signer or person == signature.holder
 }
 
-// This doesn't call `are_tolerable`, so that a slip there can't change both claims.
+// This doesn't call `stands` or `are_tolerable`, so that a slip there can't change both claims.
+spec fn is_unstretched(
+  contract: Contract,
+  today: Date,
+  value: Value,
+  rule: Rule,
+  day: Date,
+) -> Bool {
+  opaque
+  if not (any amendment in contract.amendments { day < amendment.day <= today }) { return true }
+  every signed: Value {
+    if is_value_of(costs_on(contract, day), signed) {
+      is_at_most(value, signed, rule.tolerance_percent)
+    }
+  }
+}
+
 spec fn is_at_most(value: Value, signed: Value, extra: Percent) -> Bool {
   :exactly(now) = value else return false
   :exactly(then) = signed else return false

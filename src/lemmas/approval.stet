@@ -1,4 +1,4 @@
-// Connects what the search for groups promises to the table as a whole.
+// Connects what the other modules promise to the claims on `decide`.
 part of approval
 
 // A rule that's met stays met, whoever else signs.
@@ -34,6 +34,15 @@ proof fn only_unmet_rules_matter(
 
     prove every rule in applicable(case, rules) {
       can_meet(case, rule, groups.after_signing(signed, group, today))
+    }
+  }
+}
+
+proof fn standing_is_unstretched(contract: Contract, today: Date, value: Value) {
+  require is_value_of(costs_on(contract, today), value)
+  claim every rule: Rule {
+    every day: Date {
+      if stands(contract, today, rule, day) { is_unstretched(contract, today, value, rule, day) }
     }
   }
 }
