@@ -1,7 +1,7 @@
 # Notes
 
 ## Open questions about the spec
-- **May an amendment be dated earlier than it was made?** Here nothing stops it, since the library sees only the dates that it's given. An amendment that's backdated to an approval's day, or before it, gets that approval whatever it costs. Should an approval also record the value that its signer saw?
+- **What should be suggested when every group that could complete the approval has someone who's away?** Leaving them all out would break rule 6, and the report would say that no group could complete it, though people sign from the road. So in just that case the groups are listed as if nobody were away, and the report doesn't mark who is. Should it mark them, or should rule 6 give way and the list be empty?
 
 ## Rules that must always hold
 1. A contract is authorized only if the table covers it and every rule that applies has all of its places filled. If the signers can be arranged to do that, it is authorized.
@@ -11,6 +11,8 @@
 5. A contract is never valued at less than today's version can cost with all of its renewals.
 6. Every suggested group really completes the approval of today's version. If anybody could complete it, a group is suggested.
 7. An approval never counts toward a rule for more than the value signed plus that rule's tolerance, however many amendments there are.
+8. Who's away never changes the verdict, which rules are met, or which approvals count.
+9. A period away that doesn't include today changes nothing in the answer.
 
 "Today" is the day of the decision. The version on a day is the last amendment dated on or before it, or else the original, and an approval is for the version on its own day.
 
@@ -31,6 +33,12 @@
 - An amendment that's dated after today has no effect yet, and doesn't bar its requester. It's still refused if its requester isn't listed, its value is too large, or its day isn't after that of the amendment before it.
 - An approval that could fill no place of any rule gets the first reason that fits: its signer requested the contract; they requested an amendment; its day hasn't come; it would fill no place even if earlier approvals always stood; it was signed before an amendment.
 
+### Being away
+- Nobody who's away today is in a suggested group, so long as the people who aren't away could complete the approval. If they couldn't, rule 6 comes first.
+- Only `away` says who's away, and having a stand-in doesn't. The stand-in of someone who's away may be suggested, unless they're away too.
+- Groups that are left out for having someone who's away count toward neither `--groups` nor "(and other groups)".
+- A period needs both `from` and `until`, and includes both days. Periods may overlap, and one that ends before it starts is refused, whatever day is decided for.
+
 ### Decided by the owner
 - The day of signing is the date of each approval. One that was good when it was given stays good after the signer leaves, and a later promotion doesn't mend one that wasn't.
 - One person may count toward two rules, since each rule is a joint approval of its own. To demand two people, put both places in one rule.
@@ -40,3 +48,4 @@
 - The search favors small groups, but a list that's cut short may leave out a smaller one than it shows. A higher `--groups` finds it.
 - Names that only look alike are two people, such as O'Neil with a straight and a curly apostrophe.
 - The table that's supplied judges every approval, even one that was given under an earlier table.
+- An approval doesn't record the value that its signer saw, and dates are taken as true. So an amendment that's backdated to an approval's day, or before it, gets that approval, as README.md warns.
