@@ -31,6 +31,7 @@ pub type Staff = staff.Staff
 pub type Person = staff.Person
 pub type Post = staff.Post
 pub type StandIn = staff.StandIn
+pub type Period = staff.Period
 pub type Rule = policy.Rule
 pub type Ways = policy.Ways
 pub type Way = policy.Way

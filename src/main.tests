@@ -177,6 +177,25 @@ test "records that disagree are refused, and the message says who to look at" wi
   })
 }
 
+test "a period away needs both of its days, in order" with scenarios {
+  (period, message) = each(
+    (
+      `{"from": "2020-01-02", "until": "2020-01-01"}`,
+      `"people.*.away[0], line 6": ends before it starts`,
+    ),
+    (`{"from": "2027-01-04"}`, `"people.*.away[0].until, line 6": is needed`),
+    (`{"until": "2027-01-04"}`, `"people.*.away[0].from, line 6": is needed`),
+  )
+
+  with_demo(() => {
+    write_file(
+      "company.json",
+      demo_company.replace(`"Fay": {`, `"Fay": {"away": [` + period + "], "),
+    )
+    expect check() == refusal("company.json: {message}")
+  })
+}
+
 // If the second one won, Rae could approve her own contract.
 test "a contract can't name its requester twice" with scenarios {
   with_demo(() => {

@@ -5,7 +5,7 @@ import ./contract { Amendment, Approval, Contract }
 import ./names { Name }
 import ./policy { Place, Rule, Scope, Way, Ways }
 import ./pricing { Costs, Money }
-import ./staff { Person, Post, StandIn }
+import ./staff { Period, Person, Post, StandIn }
 
 // Every test takes place in January 2027.
 pub fn january(day: Int) -> Date { Date.of(2027, 1, day) else panic("January has that day") }
@@ -22,6 +22,10 @@ pub fn post(
 
 pub fn stand_in(person: Name, from: Int = 1, until: Int = 31) -> StandIn {
   StandIn { person, from: january(from), until: january(until) }
+}
+
+pub fn period(from: Int, until: Int) -> Period {
+  Period { from: january(from), until: january(until) }
 }
 
 pub fn person(name: Name, posts: List<Post>, stands_in_for: List<StandIn> = []) -> (Name, Person) {

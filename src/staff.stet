@@ -1,4 +1,5 @@
-// Who holds which post on which days, who they report to, and who they stand in for.
+// Who holds which post on which days, who they report to, who they stand in for, and when they're
+// away.
 part lemmas/staff
 
 import json { Json }
@@ -6,7 +7,11 @@ import time { Date }
 import ./names { Name }
 import ./pricing { Money }
 
-pub data Person is Json { posts: List<Post>, stands_in_for: List<StandIn> = [] }
+pub data Person is Json {
+  posts: List<Post>,
+  stands_in_for: List<StandIn> = [],
+  away: List<Period> = [],  // in any order, and they may overlap
+}
 
 // A promotion, a transfer or a new manager ends one post and starts another.
 pub data Post is Json {
@@ -23,6 +28,9 @@ pub data StandIn is Json {
   until: Date,           // the last day
   up_to: Money? = none,  // the most that a contract signed this way may be worth
 } where from <= until, "ends before it starts"
+
+// It includes both days.
+pub data Period is Json { from: Date, until: Date } where from <= until, "ends before it starts"
 
 pub type Problem =
   | repeated_person(Name)
@@ -140,6 +148,22 @@ pub fn Staff.is_above(self, senior: Str, junior: Str, day: Date) -> Bool {
   }
 
   false
+}
+
+pub fn Staff.away_on(self, day: Date) -> Set<Name> {
+  claim every name: Name { result.has(name) == is_away(self, name, day) }
+
+  var away = Set<Name>()
+  for name, person in @people {
+    if person.away.any(period => period.from <= day <= period.until) { away.add(name) }
+  }
+
+  away
+}
+
+pub spec fn is_away(staff: Staff, name: Str, day: Date) -> Bool {
+  person = staff.people.get(name) else return false
+  any period in person.away { period.from <= day and day <= period.until }
 }
 
 pub spec fn posts_of(staff: Staff, name: Str) -> [Post] {

@@ -1,5 +1,5 @@
 import random { Rng }
-import ./samples { january, person, post, stand_in }
+import ./samples { january, period, person, post, stand_in }
 
 fn staff_of(people: [(Name, Person)]) -> Staff { Staff.new(Map.of_pairs(people)) }
 
@@ -8,6 +8,18 @@ test "a post includes its first and last days" {
   expect staff.post_on("ann", january(each(5, 10)))?.department == "sales"
   expect staff.post_on("ann", january(each(20, 31)))?.department == "legal"
   expect staff.post_on("ann", january(each(4, 11, 19))) is none
+}
+
+test "someone is away from the first to the last day of each period, and not for having a stand-in" {
+  away: List<Period> = [period(20, 20), period(7, 10), period(5, 8)]
+  staff = staff_of([
+    ("ann", Person { posts: [post("sales")], away }),
+    person("bob", [post("sales")], [stand_in("ann"), stand_in("cy")]),
+    person("cy", [post("sales")]),
+  ])
+
+  expect staff.away_on(january(each(5, 7, 9, 10, 20))).keys() == ["ann"]
+  expect staff.away_on(january(each(4, 11, 19, 21))).is_empty()
 }
 
 test "the reporting line is the one on the day" {
