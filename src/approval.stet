@@ -11,6 +11,7 @@ import ./judging { Finding, applicable, are_enough, can_meet, meets }
 import ./names { Name }
 import ./policy { Rule }
 import ./pricing { Percent, Value, is_value_of }
+import ./staff { Staff, is_away }
 
 pub const default_max_groups: Limit = 10
 
@@ -144,15 +145,25 @@ pub fn decide(
     }
   }
 
+  // **Nobody waits on someone who's away,** unless the approval can't be completed without one.
+  claim if succeeds and result.verdict is :incomplete(suggestions) {
+    case = Case { staff: company.staff, history: History.new(contract, today) }
+    needs_someone_away(case, company.rules, today)
+      or every group in suggestions.groups { are_present(company.staff, group, today) }
+  }
+
   // **No group is missed.** The list is only cut short at the limit. Otherwise, any people who
-  // could complete the approval include a group that's listed.
+  // could complete the approval include a group that's listed, unless one of them is away and
+  // nobody who's away is needed.
   claim if succeeds and result.verdict is :incomplete(suggestions) {
     case = Case { staff: company.staff, history: History.new(contract, today) }
     if suggestions.has_more {
       suggestions.groups.size == max_groups
     } else {
       suggestions.groups.size <= max_groups and every other: Group {
-        if completes(case, company.rules, other, today) {
+        if completes(case, company.rules, other, today)
+            and (are_present(company.staff, other, today)
+              or needs_someone_away(case, company.rules, today)) {
           includes_one_of(other, suggestions.groups)
         }
       }
@@ -187,7 +198,14 @@ pub fn decide(
     return Decision { verdict: :authorized, value, changes, findings, uncounted }
   }
 
-  suggestions = groups.suggest(case, findings, signed, today, max_groups)
+  away = company.staff.away_on(today)
+  var suggestions = groups.suggest(case, findings, signed, today, max_groups, left_out: away)
+
+  // People do sign from the road, so asking them is better than saying that nobody could sign.
+  if suggestions.groups.is_empty() and not away.is_empty() {
+    suggestions = groups.suggest(case, findings, signed, today, max_groups, left_out: Set())
+  }
+
   prove every group: Group {
     completes(case, company.rules, group, today)
       == (judging.is_covered(findings)
@@ -231,6 +249,16 @@ spec fn completes(case: Case, rules: [Rule], group: [Name], today: Date) -> Bool
   opaque
   signed = case.history.contract.approvals.filter(approval => approval.day <= today)
   are_enough(case, rules, signed + group.map(signer => Approval { signer, day: today }))
+}
+
+spec fn are_present(staff: Staff, group: [Name], day: Date) -> Bool {
+  every name in group { not is_away(staff, name, day) }
+}
+
+spec fn needs_someone_away(case: Case, rules: [Rule], today: Date) -> Bool {
+  every group: Group {
+    if completes(case, rules, group, today) { not are_present(case.staff, group, today) }
+  }
 }
 
 fn list_uncounted(case: Case, findings: [Finding]) -> List<Uncounted> {

@@ -2,11 +2,14 @@ import random { Rng }
 import ./company { Records }
 import ./policy { Place, Way, Ways }
 import ./pricing { Amount, Costs, Money, Renewals, TooLarge }
-import ./samples { amendment, company_of, january, one, person, post, purchase, rule, stand_in }
+import ./samples {
+  amendment, company_of, january, one, period, person, post, purchase, rule, stand_in,
+}
 
-fn acme() -> Company {
+// Each of `absences` is a name, and the first and last days that they're away.
+fn acme(absences: [(Str, Int, Int)] = []) -> Company {
   two_managers = Way { all_of: [Place { role: "manager", count: 2 }], separate_departments: true }
-  people = [
+  var people = [
     person("rae", [post("sales", ["manager"], "sam")]),
     person("sam", [post("sales", ["manager"], "dora")], [stand_in("fay", 10, 15)]),
     person("sue", [post("sales", ["manager"], "dora")]),
@@ -17,6 +20,12 @@ fn acme() -> Company {
     ]),
     person("dora", [post("finance", ["director"])]),
   ]
+
+  for (name, from, until) in absences {
+    for edit entry in people {
+      if entry.0 == name { entry.1.away.push(period(from, until)) }
+    }
+  }
 
   company_of(people, [
     Rule { ..rule("small", [one("manager", :requesters_manager)]), up_to: 100 },
@@ -245,6 +254,35 @@ test "a list that's cut short says so" {
   expect suggested(acme(), purchase(500), 2, 1)
     == Suggestions { groups: [["dora"]], has_more: true }
   expect not suggested(acme(), purchase(500), 2, 3).has_more
+}
+
+test "someone is left out of the groups on just the days that they're away" {
+  company = acme([("sue", 3, 5)])
+  expect groups_for(purchase(500), each(3, 5), company) == "dora, fay+sam"
+  expect groups_for(purchase(500), each(2, 6), company) == "dora, fay+sam, fay+sue"
+}
+
+test "the stand-in of someone who's away is suggested, unless they're away too" {
+  expect groups_for(purchase(500), 12, acme([("fay", 10, 15)])) == "dora, sam+sue"
+  expect groups_for(purchase(500), 12, acme([("fay", 10, 15), ("sam", 12, 12)])) == "dora"
+}
+
+test "groups with someone who's away don't count toward the limit" {
+  company = acme([("dora", 2, 2), ("sam", 2, 2)])
+  expect suggested(company, purchase(500), 2, 1) == Suggestions { groups: [["fay", "sue"]] }
+  expect suggested(acme([("dora", 2, 2)]), purchase(500), 2, 1).has_more
+}
+
+test "an approval counts though its signer was away then, or is now" {
+  company = acme([("sue", each(1, 2, 3), each(3, 9))])
+  expect groups_for(purchase(500, [("sue", 2)]), each(2, 5), company) == "dora, fay"
+}
+
+// Lee is the only counsel.
+test "if every group has someone who's away, they're all suggested as usual" {
+  company = acme([("lee", 1, 31), ("dora", 1, 31)])
+  expect groups_for(purchase(5000), 20, company) == "dora+lee, fay+lee, lee+sam, lee+sue"
+  expect suggested(company, purchase(5000), 20, 1).has_more
 }
 
 test "one person who meets two rules is suggested before a pair" {

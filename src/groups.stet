@@ -23,7 +23,7 @@ pub data Suggestions {
 data Pool {
   way: Way,
   given: List<Signature>,
-  possible: List<Signature>,  // if everyone signed today
+  possible: List<Signature>,  // if everyone who isn't left out signed today
   helpers: Set<Name>,         // the signers of those
 }
 
@@ -52,6 +52,8 @@ pub fn approvals_by(group: [Name], day: Date) -> List<Approval> {
   group.map(signer => Approval { signer, day })
 }
 
+// Nobody in `left_out` is asked to sign, though a stand-in may be asked to sign for them.
+//
 // Any group other than a branch's own has to leave out one of that group's members. So leaving out
 // each member in turn reaches them all, and the search can stop as soon as it has enough.
 pub fn suggest(
@@ -60,7 +62,9 @@ pub fn suggest(
   signed: [Approval],
   today: Date,
   limit: Limit,
+  left_out: Set<Name>,
 ) -> Suggestions {
+  claim every group in result.groups { has_none_of(group, left_out) }
   claim every group in result.groups {
     judging.is_covered(findings) and meets_all(case, unmet_rules(findings), signed, group, today)
   }
@@ -75,6 +79,7 @@ pub fn suggest(
 
   claim every other: Group {
     if judging.is_covered(findings)
+        and has_none_of(other, left_out)
         and meets_all(case, unmet_rules(findings), signed, other, today) {
       not result.groups.is_empty()
     }
@@ -83,6 +88,7 @@ pub fn suggest(
   claim if result.has_more { result.groups.size == limit } else { result.groups.size <= limit }
   claim every other: Group {
     if judging.is_covered(findings)
+        and has_none_of(other, left_out)
         and meets_all(case, unmet_rules(findings), signed, other, today) {
       result.has_more or includes_one_of(other, result.groups)
     }
@@ -90,7 +96,7 @@ pub fn suggest(
 
   if not judging.is_covered(findings) { return Suggestions {} }
 
-  search = Search.new(case, findings, signed, today)
+  search = Search.new(case, findings, signed, today, left_out)
   prove every group: Group {
     suffices(search, group) == meets_all(case, unmet_rules(findings), signed, group, today)
   }
@@ -150,11 +156,18 @@ fn next_branch(branches: [Branch], found: Set<Group>) -> Size? {
   branches.find_min_by(branch => (branch.group.size, found.has(branch.group)))
 }
 
-fn Search.new(case: Case, findings: [Finding], signed: [Approval], today: Date) -> Search {
+fn Search.new(
+  case: Case,
+  findings: [Finding],
+  signed: [Approval],
+  today: Date,
+  left_out: Set<Name>,
+) -> Search {
   claim identical(result.case, case) and result.signed == signed and result.today == today
   claim result.needs.map(need => need.rule) == unmet_rules(findings)
 
-  everyone = approvals_by(case.staff.people.keys(), today)
+  var everyone = approvals_by(case.staff.people.keys(), today)
+  everyone.retain(approval => not left_out.has(approval.signer))
   prove is_everyone(case, everyone, today)
   var needs = findings.filter(finding => finding.fit is none).map(finding => Need {
     rule: finding.rule,
@@ -417,6 +430,10 @@ spec fn suffices(search: Search, group: [Name]) -> Bool {
 
 pub spec fn is_within(part: [Name], whole: [Name]) -> Bool {
   every name in part { whole.has(name) }
+}
+
+pub spec fn has_none_of(group: [Name], people: Set<Name>) -> Bool {
+  every name in group { not people.has(name) }
 }
 
 pub spec fn includes_one_of(people: [Name], groups: [Group]) -> Bool {

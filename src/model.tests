@@ -10,7 +10,7 @@ import ./judging { Fit }
 import ./names { Name }
 import ./policy { Place, Rule, Scope, Way }
 import ./pricing { Amount, Costs, Money, Percent, Renewals, Value }
-import ./samples { company_of, january, post, stand_in }
+import ./samples { company_of, january, period, post, stand_in }
 import ./staff { Person, Post, StandIn }
 
 data World { people: List<(Name, Person)>, rules: List<Rule>, contract: Contract, today: Date }
@@ -209,6 +209,19 @@ fn World.minimal_groups(self) -> List<List<Name>> {
   minimal
 }
 
+fn World.is_away(self, name: Name) -> Bool {
+  @people.any(((other, person)) => {
+    other == name and person.away.any(away => not (@today < away.from or away.until < @today))
+  })
+}
+
+// Returns the groups with nobody who's away, or all of them if that would leave none.
+fn World.groups_to_suggest(self) -> List<List<Name>> {
+  groups = @minimal_groups()
+  present = groups.filter(group => not group.any(name => @is_away(name)))
+  if present.is_empty() { groups } else { present }
+}
+
 // People report only to those before them in this list, so there's never a loop.
 const everyone: List<Name> = ["ann", "bob", "cy", "dee", "eve", "flo", "rae"]
 const departments: List<Name> = ["sales", "finance", "legal"]
@@ -333,6 +346,24 @@ fn random_amended_world(edit rng: Rng) -> World {
   world
 }
 
+// Periods fall before, around and after the days of the approvals and of the decision.
+fn random_world_with_absences(edit rng: Rng) -> World {
+  var world = if rng.below(2) == 0 {
+    random_world(edit rng)
+  } else {
+    random_amended_world(edit rng)
+  }
+
+  for edit entry in world.people {
+    for _ in 0..rng.below(4) {
+      from = 1 + rng.below(7)
+      entry.1.away.push(period(from, from + rng.below(3)))
+    }
+  }
+
+  world
+}
+
 // Compares all of a decision but its verdict.
 fn compare_details(world: World, decision: Decision) {
   match decision.value {
@@ -361,7 +392,7 @@ fn compare_details(world: World, decision: Decision) {
 
 // Returns the model's groups. For a contract that's already authorized, that's one empty group.
 fn compare(world: World, limit: Int) -> List<List<Name>> {
-  expected = world.minimal_groups()
+  expected = world.groups_to_suggest()
   company = company_of(world.people, world.rules)
   decision = decide(company, world.contract, world.today, limit)
   compare_details(world, decision)
@@ -390,10 +421,20 @@ test "it agrees on amended contracts" (seed: u64) {
   _ = compare(random_amended_world(edit rng), limit: 1 + rng.below(8))
 }
 
-// The search for groups takes such a rule's ways one at a time.
-test "it agrees when rules have many ways" (seed: u64) {
+test "it agrees when people are away" (seed: u64) {
   var rng = random.new(seed)
-  var world = random_world(edit rng)
+  _ = compare(random_world_with_absences(edit rng), limit: 1 + rng.below(8))
+}
+
+// The search for groups takes such a rule's ways one at a time.
+test "it agrees when rules have many ways" (seed: u64, has_absences: Bool) {
+  var rng = random.new(seed)
+  var world = if has_absences {
+    random_world_with_absences(edit rng)
+  } else {
+    random_world(edit rng)
+  }
+
   for edit rule in world.rules {
     for _ in 0..4 { rule.any_of.push(random_way(edit rng)) }
   }
@@ -434,4 +475,19 @@ test "so does a fixed run of amended contracts" {
   expect worlds.count(world => world.contract.approvals.any(approval => {
     Set.of(world.rules_to_meet().map(rule => world.stands(approval, rule))).size == 2
   })) > 50
+}
+
+test "so does a fixed run with people away, who are sometimes left out and sometimes needed" {
+  set_time_limit(120s)
+
+  var rng = random.new(3), shortened = 0, needed = 0
+  for _ in 0..2000 {
+    world = random_world_with_absences(edit rng)
+    groups = compare(world, limit: 100)
+    if groups.is_empty() { continue }
+    if groups.size < world.minimal_groups().size { shortened += 1 }
+    if groups.any(group => group.any(name => world.is_away(name))) { needed += 1 }
+  }
+
+  expect shortened > 100 and needed > 100
 }
