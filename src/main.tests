@@ -207,12 +207,18 @@ test "a contract can't name its requester twice" with scenarios {
 const tolerant_company: Str = embed "../test/tolerant_company.json"
 
 // Runs the command on a contract of Rae's. The purchase rules tolerate 10%, and legal review none.
-fn expect_result(category: Str, fields: Str, expected: CommandResult) {
+fn expect_result(
+  category: Str,
+  fields: Str,
+  expected: CommandResult,
+  company: Str = tolerant_company,
+  options: Str = "--on 2027-01-07",
+) {
   contract =
     `{"department": "Sales", "requester": "Rae", ` + "\"category\": \"{category}\", {fields}}"
-  files = [("company.json", tolerant_company.bytes), ("contract.json", contract.bytes)]
+  files = [("company.json", company.bytes), ("contract.json", contract.bytes)]
   scenarios.run(main, autostart: false, files: files, () => {
-    expect run_command("company.json contract.json --on 2027-01-07") == expected
+    expect run_command("company.json contract.json {options}") == expected
   })
 }
 
@@ -462,4 +468,147 @@ test "two amendments on one day are refused" with scenarios {
 
   message = "contract.json: the amendment of 2027-01-06 isn't later than the one before it"
   expect_result("goods", fields, refusal(message))
+}
+
+// The tolerant company, where each of these people is away for the periods that are listed.
+fn with_away(people: [(Str, Str)]) -> Text {
+  var company: Text = tolerant_company
+  for (name, periods) in people {
+    start = "\"{name}\": \{"
+    company = company.replace(start, "{start}\"away\": [{periods}], ")
+  }
+
+  company
+}
+
+const large_costs = `"costs": {"first_term": 60000}`
+
+// The result for goods at those costs, when nobody has signed.
+fn suggesting(groups: [Str]) -> CommandResult {
+  start = """
+    incomplete
+    Value: 60,000.00
+
+    Large purchases: not met. It needs one of:
+      director
+      2 x manager, from separate departments
+
+    Any one of these groups could complete the approval by signing today:
+
+    """
+
+  CommandResult { exit_code: 1, stdout: start + groups.map(group => "  {group}\n").join("") }
+}
+
+test "on someone's last day away, their stand-in is suggested and they aren't" with scenarios {
+  company = with_away([("Fay", `{"from": "2027-01-04", "until": "2027-01-15"}`)])
+  expect_result(
+    "goods",
+    large_costs,
+    suggesting(["Dora", "Ivan + Sam"]),
+    company,
+    "--on 2027-01-15",
+  )
+}
+
+test "periods that end yesterday or start tomorrow leave nobody out" with scenarios {
+  company = with_away([
+    ("Dora", `{"from": "2027-01-08", "until": "2027-01-15"}`),
+    ("Fay", `{"from": "2027-01-01", "until": "2027-01-06"}`),
+    ("Sam", ""),
+  ])
+
+  expect_result("goods", large_costs, suggesting(["Dora", "Fay + Sam", "Ivan + Sam"]), company)
+}
+
+test "only the groups that remain count toward --groups" with scenarios {
+  company = with_away([("Dora", `{"from": "2027-01-07", "until": "2027-01-07"}`)])
+  expected = suggesting(["Fay + Sam", "Ivan + Sam"])
+  expect_result("goods", large_costs, expected, company, "--on 2027-01-07 --groups 2")
+}
+
+test "an approval from the road counts" with scenarios {
+  company = with_away([("Dora", `{"from": "2027-01-04", "until": "2027-01-15"}`)])
+  fields = large_costs + `, "approvals": [{"signer": "Dora", "day": "2027-01-05"}]`
+  stdout = """
+    authorized
+    Value: 60,000.00
+
+    Large purchases: met
+      Dora as director (Board) on 2027-01-05
+
+    """
+
+  expect_result("goods", fields, CommandResult { exit_code: 0, stdout }, company)
+}
+
+test "groups build on a signer who has gone away, and leave out a stand-in who has" with scenarios {
+  company = with_away([
+    ("Sam", `{"from": "2027-01-06", "until": "2027-01-20"}`),
+    (
+      "Ivan",
+      `{"from": "2027-01-02", "until": "2027-01-05"}, {"from": "2027-01-04", "until": "2027-01-08"}`,
+    ),
+  ])
+
+  fields = large_costs + `, "approvals": [{"signer": "Sam", "day": "2027-01-04"}]`
+  stdout = """
+    incomplete
+    Value: 60,000.00
+
+    Large purchases: not met. It needs one of:
+      director
+      2 x manager, from separate departments
+
+    Legal review: not met. It needs one of:
+      counsel
+
+    Any one of these groups could complete the approval by signing today:
+      Dora + Lee
+      Fay + Lee
+
+    """
+
+  expect_result("software", fields, CommandResult { exit_code: 1, stdout }, company)
+}
+
+test "someone who's away isn't asked to sign again after an amendment" with scenarios {
+  company = with_away([("Dora", `{"from": "2027-01-06", "until": "2027-01-15"}`)])
+  fields = `
+    "costs": {"first_term": 60000},
+    "amendments": [{"day": "2027-01-06", "requester": "Rae", "costs": {"first_term": 70000}}],
+    "approvals": [{"signer": "Dora", "day": "2027-01-04"}]
+    `
+
+  stdout = """
+    incomplete
+    Value: 70,000.00
+    Amended on 2027-01-06 by Rae, from 60,000.00
+
+    Large purchases: not met. It needs one of:
+      director
+      2 x manager, from separate departments
+
+    Not counted:
+      Dora on 2027-01-04: signed before an amendment, when the value was 60,000.00
+
+    Any one of these groups could complete the approval by signing today:
+      Fay + Sam
+
+    """
+
+  expect_result("goods", fields, CommandResult { exit_code: 1, stdout }, company)
+}
+
+test "a period away that ends before it starts is refused, though today is between" with scenarios {
+  company = with_away([("Fay", `{"from": "2027-01-15", "until": "2027-01-04"}`)])
+  expected = refusal(`company.json: "people.*.away[0], line 6": ends before it starts`)
+  expect_result("goods", large_costs, expected, company)
+}
+
+test "the report doesn't say that no group could sign when those who could are away"
+    with scenarios {
+  today = `{"from": "2027-01-07", "until": "2027-01-07"}`
+  company = with_away([("Dora", today), ("Sam", today)])
+  expect_result("goods", large_costs, suggesting(["Dora", "Fay + Sam", "Ivan + Sam"]), company)
 }

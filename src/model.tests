@@ -11,7 +11,7 @@ import ./names { Name }
 import ./policy { Place, Rule, Scope, Way }
 import ./pricing { Amount, Costs, Money, Percent, Renewals, Value }
 import ./samples { company_of, january, period, post, stand_in }
-import ./staff { Person, Post, StandIn }
+import ./staff { Period, Person, Post, StandIn }
 
 data World { people: List<(Name, Person)>, rules: List<Rule>, contract: Contract, today: Date }
 
@@ -490,4 +490,29 @@ test "so does a fixed run with people away, who are sometimes left out and somet
   }
 
   expect shortened > 100 and needed > 100
+}
+
+// The decision on the world, with just those of its periods away that are kept.
+fn decide_keeping(world: World, limit: Int, keep: fn(Period) -> Bool) -> Decision {
+  var people = copy world.people
+  for edit entry in people { entry.1.away.retain(away => keep(away)) }
+  decide(company_of(people, world.rules), world.contract, world.today, limit)
+}
+
+test "who's away changes nothing but the groups" (seed: u64) {
+  var rng = random.new(seed)
+  world = random_world_with_absences(edit rng)
+  usual = decide_keeping(world, 10, _ => false)
+  decision = decide_keeping(world, 10, _ => true)
+  expect (decision.verdict is :authorized) == (usual.verdict is :authorized)
+  expect Decision { ..decision, verdict: usual.verdict } == usual
+}
+
+// The limit is low, so that this also compares which groups are picked for a list that's cut short.
+test "a period that doesn't include today changes nothing" (seed: u64) {
+  var rng = random.new(seed)
+  world = random_world_with_absences(edit rng)
+  limit = 1 + rng.below(3)
+  expect decide_keeping(world, limit, _ => true)
+    == decide_keeping(world, limit, away => away.from <= world.today <= away.until)
 }
