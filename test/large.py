@@ -59,7 +59,10 @@ def run(rules, signers, *options, amendments=(), signed_on="2027-01-06"):
 
 
 def expect_groups(rules, signers, count, size):
-    """Checks how many groups there are, the first one's size, and that the last one completes."""
+    """Checks how many groups there are, the first one's size, and that the last one completes.
+
+    Returns everyone who's in a group.
+    """
     done = run(rules, signers, "--groups", str(count))
     assert done.returncode == 1, done.stderr
     *lines, last = done.stdout.split("signing today:\n")[1].splitlines()
@@ -67,6 +70,7 @@ def expect_groups(rules, signers, count, size):
     assert last == "  (and other groups)" and len(groups) == count, done.stdout
     assert len(groups[0]) == size, done.stdout
     assert run(rules, signers + groups[-1]).returncode == 0
+    return {name for group in groups for name in group}
 
 
 PEOPLE = {f"p{number}": person(number) for number in range(SIZE)}
@@ -104,3 +108,15 @@ done = run(rules, list(PEOPLE), amendments=AMENDMENTS, signed_on="2027-01-05")
 assert done.returncode == 1 and done.stdout.endswith("(and other groups)\n"), done.stderr
 assert done.stdout.count("\nAmended on ") == done.stdout.count("requested an amendment") == 20_000
 assert "p20000 on 2027-01-05: signed before an amendment, when the value was 20,000.00" in done.stdout
+
+# Everyone has been away each month, and two in three are away today, as is every director.
+AWAY = {f"p{number}" for number in range(SIZE) if number % 3 > 0 or "director" in roles_of(number)}
+PAST = [{"from": f"2026-{month:02}-01", "until": f"2026-{month:02}-03"} for month in range(1, 13)]
+for name, record in PEOPLE.items():
+    record["away"] = PAST + [{"from": "2027-01-06", "until": "2027-01-20"}] * (name in AWAY)
+
+rules = [[way(True, manager=4, engineer=2)], [way(director=2), way(manager=5)], [way(counsel=3)]]
+assert not expect_groups(rules, ["p10", "p11"], count=10, size=5) & AWAY
+
+# Only one director has a stand-in, so three can't be found without asking someone who's away.
+assert expect_groups([[way(director=3)]], [], count=10, size=3) & AWAY

@@ -11,7 +11,7 @@ stet add "$here/.." acme/signatures
 cat > src/main.stet <<'END'
 import json
 import time { Date }
-import acme/signatures { Amendment, Change, Company, Contract, Costs, Records, Renewals }
+import acme/signatures { Amendment, Change, Company, Contract, Costs, Period, Records, Renewals }
 
 const demo_company: Str = embed "company.json"
 const demo_contract: Str = embed "contract.json"
@@ -51,6 +51,14 @@ fn main() {
       Console.print("{item.approval.signer} signed for {amount}")
     }
   }
+
+  // Someone who's away isn't suggested.
+  var records = json.decode_strict<Records>(demo_company)
+  records.people["Dora"].away.push(Period { from: today, until: today })
+  unamended = json.decode_strict<Contract>(demo_contract)
+  if signatures.decide(Company.new(records), unamended, today).verdict is :incomplete(suggestions) {
+    Console.print(suggestions.groups.map(group => group.join(" and ")).join(", or "))
+  }
 }
 END
 
@@ -61,4 +69,5 @@ Dora and Lee
 the company lists no person called Zed
 Rae replaced 61500.00 on 2027-01-06
 Sam signed for 61500.00
+Fay and Lee, or Ivan and Lee
 END
