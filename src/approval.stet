@@ -198,20 +198,29 @@ pub fn decide(
     return Decision { verdict: :authorized, value, changes, findings, uncounted }
   }
 
-  away = company.staff.away_on(today)
-  var suggestions = groups.suggest(case, findings, signed, today, max_groups, left_out: away)
-
-  // People do sign from the road, so asking them is better than saying that nobody could sign.
-  if suggestions.groups.is_empty() and not away.is_empty() {
-    suggestions = groups.suggest(case, findings, signed, today, max_groups, left_out: Set())
-  }
-
   prove every group: Group {
     completes(case, company.rules, group, today)
       == (judging.is_covered(findings)
         and groups.meets_all(case, groups.unmet_rules(findings), signed, group, today))
   } by {
     only_unmet_rules_matter(case, company.rules, findings, signed, group, today)
+  }
+
+  away = company.staff.away_on(today)
+  prove every group: Group {
+    groups.has_none_of(group, away) == are_present(case.staff, group, today)
+  }
+
+  var suggestions = groups.suggest(case, findings, signed, today, max_groups, left_out: away)
+  prove if suggestions.groups.first() is some(group) {
+    completes(case, company.rules, group, today) and are_present(case.staff, group, today)
+  }
+
+  prove suggestions.groups.is_empty() == needs_someone_away(case, company.rules, today)
+
+  // People do sign from the road, so asking them is better than saying that nobody could sign.
+  if suggestions.groups.is_empty() and not away.is_empty() {
+    suggestions = groups.suggest(case, findings, signed, today, max_groups, left_out: Set())
   }
 
   Decision { verdict: :incomplete(suggestions), value, changes, findings, uncounted }

@@ -118,7 +118,15 @@ fn Case.holders_behind(self, approval: Approval) -> List<Name> {
   if @staff.post_on(approval.signer, approval.day) is none { return [] }
 
   var holders: List<Name> = [approval.signer]
-  for stand_in in signer.stands_in_for {
+  for at, stand_in in signer.stands_in_for {
+    // This keeps the proof of the second claim quick.
+    invariant holders.has(approval.signer) and every earlier in signer.stands_in_for[..at] {
+      if not has_requested(@history.contract, @history.today, earlier.person)
+          and @is_covered_by(earlier, approval.day) {
+        holders.has(earlier.person)
+      }
+    }
+
     if not @history.is_barred(stand_in.person) and @is_covered_by(stand_in, approval.day) {
       holders.push(stand_in.person)
     }

@@ -33,10 +33,11 @@ type Search {
   case: Case,
   signed: [Approval],
   today: Date,
+  left_out: read Set<Name>,
   needs: List<Need>,
   usefulness: Map<Name, Int>,  // how many of the needs each person could help with
 }
-  claim every need in @needs { is_stocked(@case, @signed, @today, need) }
+  claim every need in @needs { is_stocked(@case, @signed, @today, @left_out, need) }
 
 // For the indexes of some needs, the index of the one pool that's to meet each.
 type Pins = Map<Int, Size>
@@ -164,11 +165,12 @@ fn Search.new(
   left_out: Set<Name>,
 ) -> Search {
   claim identical(result.case, case) and result.signed == signed and result.today == today
+  claim identical(result.left_out, left_out)
   claim result.needs.map(need => need.rule) == unmet_rules(findings)
 
   var everyone = approvals_by(case.staff.people.keys(), today)
   everyone.retain(approval => not left_out.has(approval.signer))
-  prove is_everyone(case, everyone, today)
+  prove is_everyone(case, everyone, today, left_out)
   var needs = findings.filter(finding => finding.fit is none).map(finding => Need {
     rule: finding.rule,
     pools: finding.rule.any_of.map(way => Pool.new(case, finding.rule, way, signed, everyone)),
@@ -183,14 +185,14 @@ fn Search.new(
 
   for edit need in needs {
     invariant needs.map(each => each.rule) == unmet_rules(findings)
-    invariant every each in needs { is_stocked(case, signed, today, each) }
+    invariant every each in needs { is_stocked(case, signed, today, left_out, each) }
 
     spec before = need
     need.put_useful_first(usefulness)
-    proof order_is_ignored(case, signed, today, before, need)
+    proof order_is_ignored(case, signed, today, left_out, before, need)
   }
 
-  Search { case, signed, today, needs, usefulness }
+  Search { case, signed, today, left_out, needs, usefulness }
 }
 
 fn Need.put_useful_first(edit self, usefulness: Map<Name, Int>) {
@@ -205,7 +207,11 @@ fn Need.put_useful_first(edit self, usefulness: Map<Name, Int>) {
 fn Pool.new(case: Case, rule: Rule, way: Way, signed: [Approval], everyone: [Approval]) -> Pool {
   claim result.way == way
   claim every today: Date {
-    if is_everyone(case, everyone, today) { is_pool(case, rule, signed, today, result) }
+    every left_out: Set<Name> {
+      if is_everyone(case, everyone, today, left_out) {
+        is_pool(case, rule, signed, today, left_out, result)
+      }
+    }
   }
 
   possible = case.standing_signatures(rule, way, everyone)
@@ -304,6 +310,7 @@ fn Search.propose(self, excluded: [Name], kept: [Name], pins: Pins) -> Group? {
 
   var group = List<Name>(), idle = copy kept
   for done, need in @needs {
+    invariant has_none_of(group, @left_out)
     invariant every met in @needs[..done] { is_met_with(@case, met.rule, @signed, group, @today) }
 
     // No need so far has a use for anyone who's still idle.
@@ -320,6 +327,7 @@ fn Search.propose(self, excluded: [Name], kept: [Name], pins: Pins) -> Group? {
         every earlier in pools[..tried] { is_ruled_out(earlier, excluded) }
       }
 
+      invariant every people in choices { has_none_of(people, @left_out) }
       invariant every people in choices {
         is_met_with(@case, need.rule, @signed, group + people, @today)
       }
@@ -344,7 +352,7 @@ fn Search.propose(self, excluded: [Name], kept: [Name], pins: Pins) -> Group? {
   // Someone who was added for a later need may have made an earlier member unnecessary.
   for index in reverse 0..group.size {
     // The group stays enough, and whoever was needed is still needed once others have gone.
-    invariant suffices(self, group) and index <= group.size
+    invariant suffices(self, group) and has_none_of(group, @left_out) and index <= group.size
     invariant every member in group[index..] { is_needed(self, group, member) }
 
     others = group[..index] + group[index + 1..]
@@ -360,7 +368,9 @@ fn Search.propose(self, excluded: [Name], kept: [Name], pins: Pins) -> Group? {
 
 // Returns who would have to sign, besides `group`, to fill the pool's places.
 fn Search.newcomers(self, rule: Rule, pool: Pool, group: [Name], excluded: [Name]) -> List<Name>? {
-  proved require rule.any_of.has(pool.way) and is_pool(@case, rule, @signed, @today, pool)
+  proved require rule.any_of.has(pool.way)
+    and is_pool(@case, rule, @signed, @today, @left_out, pool)
+  claim if result is some(people) { has_none_of(people, @left_out) }
   claim if result is some(people) { is_met_with(@case, rule, @signed, group + people, @today) }
   claim if result is none { is_ruled_out(pool, excluded) }
 
@@ -449,29 +459,47 @@ spec fn is_needed(search: Search, group: [Name], member: Name) -> Bool {
 
 spec fn is_minimal(search: Search, group: [Name]) -> Bool {
   opaque
-  suffices(search, group) and every member in group { is_needed(search, group, member) }
+  suffices(search, group)
+    and has_none_of(group, search.left_out)
+    and every member in group { is_needed(search, group, member) }
 }
 
-spec fn is_everyone(case: Case, approvals: [Approval], today: Date) -> Bool {
+spec fn is_everyone(case: Case, approvals: [Approval], today: Date, left_out: Set<Name>) -> Bool {
   opaque
   every signature: Signature {
     is_given(signature, approvals)
-      == (signature.day == today and case.staff.people.has(signature.signer))
+      == (signature.day == today
+        and case.staff.people.has(signature.signer)
+        and not left_out.has(signature.signer))
   }
 }
 
-spec fn is_stocked(case: Case, signed: [Approval], today: Date, need: Need) -> Bool {
+spec fn is_stocked(
+  case: Case,
+  signed: [Approval],
+  today: Date,
+  left_out: Set<Name>,
+  need: Need,
+) -> Bool {
   need.pools.size == need.rule.any_of.size and every index, pool in need.pools {
-    pool.way == need.rule.any_of[index] and is_pool(case, need.rule, signed, today, pool)
+    pool.way == need.rule.any_of[index] and is_pool(case, need.rule, signed, today, left_out, pool)
   }
 }
 
-spec fn is_pool(case: Case, rule: Rule, signed: [Approval], today: Date, pool: Pool) -> Bool {
+spec fn is_pool(
+  case: Case,
+  rule: Rule,
+  signed: [Approval],
+  today: Date,
+  left_out: Set<Name>,
+  pool: Pool,
+) -> Bool {
   opaque
   every signature: Signature {
     is_allowed = counts_toward(case, rule, pool.way, signature)
     pool.given.has(signature) == (is_allowed and is_given(signature, signed))
-      and pool.possible.has(signature) == (is_allowed and signature.day == today)
+      and pool.possible.has(signature)
+        == (is_allowed and signature.day == today and not left_out.has(signature.signer))
       and (pool.helpers.has(signature.signer) or not pool.possible.has(signature))
   }
 }

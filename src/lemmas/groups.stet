@@ -39,12 +39,19 @@ proof fn more_signers_suffice(search: Search, fewer: [Name], more: [Name]) {
   }
 }
 
-proof fn order_is_ignored(case: Case, signed: [Approval], today: Date, before: Need, after: Need) {
-  require is_stocked(case, signed, today, before),
+proof fn order_is_ignored(
+  case: Case,
+  signed: [Approval],
+  today: Date,
+  left_out: Set<Name>,
+  before: Need,
+  after: Need,
+) {
+  require is_stocked(case, signed, today, left_out, before),
     after.rule == before.rule,
     after.pools.size == before.pools.size
   require every index, pool in after.pools { is_reordered(before.pools[index], pool) }
-  claim is_stocked(case, signed, today, after)
+  claim is_stocked(case, signed, today, left_out, after)
 }
 
 proof fn needed_among_fewer(search: Search, fewer: [Name], more: [Name]) {
@@ -71,7 +78,8 @@ proof fn no_smaller_part_suffices(search: Search, part: [Name], group: [Name]) {
 }
 
 proof fn met_by_a_pool(search: Search, need: Need, group: [Name]) {
-  require is_stocked(search.case, search.signed, search.today, need)
+  require is_stocked(search.case, search.signed, search.today, search.left_out, need)
+  require has_none_of(group, search.left_out)
   claim is_met_with(search.case, need.rule, search.signed, group, search.today)
     == any pool in need.pools { serves(pool, group) }
 
@@ -87,11 +95,14 @@ proof fn met_by_a_pool(search: Search, need: Need, group: [Name]) {
 }
 
 proof fn no_pins_no_limit(search: Search, group: [Name], pins: Pins) {
-  require every need in search.needs { is_stocked(search.case, search.signed, search.today, need) }
+  require every need in search.needs {
+    is_stocked(search.case, search.signed, search.today, search.left_out, need)
+  }
+
   require pins.is_empty()
   claim if is_minimal(search, group) { follows(search, group, pins) }
 
-  if suffices(search, group) {
+  if is_minimal(search, group) {
     prove every index in 0..search.needs.size {
       any pool in pools_for(search, index, pins) { serves(pool, group) }
     } by {
@@ -108,7 +119,10 @@ proof fn idle_member_no_group(
   pins: Pins,
   idle: [Name],
 ) {
-  require every need in search.needs { is_stocked(search.case, search.signed, search.today, need) }
+  require every need in search.needs {
+    is_stocked(search.case, search.signed, search.today, search.left_out, need)
+  }
+
   require is_within(idle, kept),
     every index in 0..search.needs.size {
       can_do_without(pools_for(search, index, pins), excluded, idle)
@@ -120,7 +134,9 @@ proof fn idle_member_no_group(
 
   if idle.first() is some(member) {
     prove every group: Group {
-      if follows(search, group, pins) and avoids(group, excluded) {
+      if follows(search, group, pins)
+          and avoids(group, excluded)
+          and has_none_of(group, search.left_out) {
         not is_needed(search, group, member)
       }
     } by {
@@ -148,11 +164,15 @@ proof fn only_helpers_serve(pool: Pool, group: [Name], member: Name) {
 
 proof fn minimal_groups_stand_for_all(search: Search) {
   claim every group: Group {
-    if suffices(search, group) { has_minimal_part(search, group) }
+    if suffices(search, group) and has_none_of(group, search.left_out) {
+      has_minimal_part(search, group)
+    }
   }
 
   prove every group: Group {
-    if suffices(search, group) { has_minimal_part(search, group) }
+    if suffices(search, group) and has_none_of(group, search.left_out) {
+      has_minimal_part(search, group)
+    }
   } by {
     trim(search, group)
   }
@@ -160,7 +180,7 @@ proof fn minimal_groups_stand_for_all(search: Search) {
 
 // Drops members who aren't needed, one at a time.
 proof fn trim(search: Search, group: Group) {
-  require suffices(search, group), group.size <= 1 << 48
+  require suffices(search, group), has_none_of(group, search.left_out), group.size <= 1 << 48
   claim has_minimal_part(search, group)
   decreases group.size
 
