@@ -11,7 +11,7 @@ import ./judging { Finding, applicable, are_enough, can_meet, meets }
 import ./names { Name }
 import ./policy { Rule }
 import ./pricing { Percent, Value, is_value_of }
-import ./staff { Staff, is_away }
+import ./staff { Staff, differ_only_in_away, is_away }
 
 pub const default_max_groups: Limit = 10
 
@@ -224,6 +224,39 @@ pub fn decide(
   }
 
   Decision { verdict: :incomplete(suggestions), value, changes, findings, uncounted }
+}
+
+// **Being away takes no authority.** Who's away changes neither the verdict, nor which rules are
+// met, nor which approvals count.
+pub proof fn away_changes_only_groups(
+  a: Company,
+  b: Company,
+  contract: Contract,
+  today: Date,
+  max_groups: Limit,
+) {
+  require differ_only_in_away(a.staff, b.staff), a.rules == b.rules
+  claim if decide(a, contract, today, max_groups) returns one
+      and decide(b, contract, today, max_groups) returns other {
+    (one.verdict is :authorized) == (other.verdict is :authorized)
+      and one.findings.size == other.findings.size
+      and (every at, finding in one.findings {
+        finding.rule == other.findings[at].rule
+          and (finding.fit is none) == (other.findings[at].fit is none)
+      })
+      and one.uncounted == other.uncounted
+  }
+
+  if is_in_order(contract) and History.new(contract, today) returns history {
+    case_a = Case { staff: a.staff, history }
+    case_b = Case { staff: b.staff, history }
+    away_keeps_judgments(case_a, case_b)
+    if decide(a, contract, today, max_groups) returns one
+        and decide(b, contract, today, max_groups) returns other {
+      prove applicable(case_a, a.rules) == applicable(case_b, b.rules)
+      same_objections(case_a, case_b, applicable(case_a, a.rules), one.uncounted, other.uncounted)
+    }
+  }
 }
 
 // This doesn't call `Signature.involves`, so that a slip there can't change the claim too.

@@ -166,6 +166,17 @@ pub spec fn is_away(staff: Staff, name: Str, day: Date) -> Bool {
   any period in person.away { period.from <= day and day <= period.until }
 }
 
+// They have the same people, with the same posts and stand-ins.
+pub spec fn differ_only_in_away(a: Staff, b: Staff) -> Bool {
+  every name: Text {
+    match (a.people.get(name), b.people.get(name)) {
+      (some(one), some(other)) => one == Person { ..other, away: one.away }
+      (none, none) => true
+      else => false
+    }
+  }
+}
+
 pub spec fn posts_of(staff: Staff, name: Str) -> [Post] {
   person = staff.people.get(name) else return []
   person.posts

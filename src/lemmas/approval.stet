@@ -46,3 +46,49 @@ proof fn standing_is_unstretched(contract: Contract, today: Date, value: Value) 
     }
   }
 }
+
+proof fn away_keeps_judgments(a: Case, b: Case) {
+  require differ_only_in_away(a.staff, b.staff), identical(a.history, b.history)
+  claim every rule: Rule {
+    every approvals: List<Approval> { can_meet(a, rule, approvals) == can_meet(b, rule, approvals) }
+  }
+
+  claim every rules: List<Rule> {
+    every approval: Approval {
+      objection(a, rules, approval) == objection(b, rules, approval)
+    }
+  }
+
+  prove every way: policy.Way {
+    every signature: Signature {
+      is_entitled(a, way, signature) == is_entitled(b, way, signature)
+    }
+  } by {
+    requester = contract.requester_on(a.history.contract, signature.day)
+    staff.away_keeps_the_line(a.staff, b.staff, signature.holder, requester, signature.day)
+  }
+
+  prove every rule: Rule {
+    every approval: Approval {
+      could_serve(a, rule, approval) == could_serve(b, rule, approval)
+    }
+  }
+}
+
+proof fn same_objections(a: Case, b: Case, rules: [Rule], one: [Uncounted], other: [Uncounted]) {
+  require identical(a.history, b.history)
+  require every approval: Approval {
+    objection(a, rules, approval) == objection(b, rules, approval)
+  }
+
+  require lists_objections(a, rules, one), lists_objections(b, rules, other)
+  claim one == other
+
+  approvals = a.history.contract.approvals
+  prove approvals.filter(approval => objection(a, rules, approval) is not none)
+    == approvals.filter(approval => objection(b, rules, approval) is not none)
+  prove one.map(item => item.approval) == other.map(item => item.approval)
+  prove one.size == other.size
+  prove every at, item in one { item.approval == other[at].approval }
+  prove every at, item in one { item == other[at] }
+}

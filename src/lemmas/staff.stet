@@ -53,3 +53,36 @@ proof fn line_ends(staff: Staff, top: Str, junior: Str, day: Date, height: Int, 
     line_ends(staff, top, junior, day, height, levels - 1)
   }
 }
+
+pub proof fn away_keeps_the_line(a: Staff, b: Staff, senior: Str, junior: Str, day: Date) {
+  require differ_only_in_away(a, b)
+  claim is_in_line(a, senior, junior, day) == is_in_line(b, senior, junior, day)
+
+  prove every levels: Levels {
+    is_above_by(a, senior, junior, day, levels.count)
+      == is_above_by(b, senior, junior, day, levels.count)
+  } by {
+    away_keeps_each_level(a, b, senior, junior, day, levels.count)
+  }
+}
+
+proof fn away_keeps_each_level(
+  a: Staff,
+  b: Staff,
+  senior: Str,
+  junior: Str,
+  day: Date,
+  levels: Int,
+) {
+  require differ_only_in_away(a, b)
+  claim is_above_by(a, senior, junior, day, levels) == is_above_by(b, senior, junior, day, levels)
+
+  if levels > 0 {
+    prove every below: Text {
+      is_above_by(a, below, junior, day, levels - 1)
+        == is_above_by(b, below, junior, day, levels - 1)
+    } by {
+      away_keeps_each_level(a, b, below, junior, day, levels - 1)
+    }
+  }
+}
