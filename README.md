@@ -47,6 +47,21 @@ An amendment's costs replace the earlier ones whole, and the days have to strict
 
 **Warning: an approval that's dated on an amendment's day is for that amendment,** even if it was given earlier that day. If a director approves 30,000 in the morning, an amendment to 3,000,000 with the same date has that approval. So date an amendment after every approval that was given without seeing it, and never backdate one.
 
+## People who are away
+
+Give a person `away`, a list of periods, and they're left out of the suggested groups on those days.
+
+```json
+"away": [{"from": "2027-01-04", "until": "2027-01-15"}]
+```
+
+- Both days are needed, and both are included. Periods may overlap, and one that ends before it starts is refused.
+- Only the groups that remain count toward `--groups` and "(and other groups)".
+- Having a stand-in doesn't make someone away. The stand-in of someone who's away is still suggested, unless they're away too.
+- Being away takes no authority from anyone. An approval counts just the same if its signer was away then, or is now.
+
+**If the approval can't be completed without someone who's away,** as when the only counsel is on holiday, the groups are listed as if nobody were away. The report doesn't mark who is.
+
 ## The library
 
 Add it to your project with `stet add DIR acme/signatures`, where DIR is this folder and `acme` is any scope you like. Check a company's records once with `Company.new`, and call `decide` for each contract. The library uses no files and no clock.
@@ -75,9 +90,10 @@ The files in demo/ show the layout. Fields in brackets may be left out, and an u
 | Record | Fields |
 |-|-|
 | company | `departments`, `categories`, `people` by name, `rules` |
-| person | `posts`, which can't overlap, [`stands_in_for`] |
+| person | `posts`, which can't overlap, [`stands_in_for`], [`away`], a list of periods |
 | post | `from`, [`until`], `department`, [`roles`], [`reports_to`] |
 | stand-in | `person`, `from`, `until`, [`up_to`], the highest value that it covers |
+| period | `from`, `until` |
 | rule | `name`, [`categories`], [`departments`], [`over`], [`up_to`], [`is_extra`], [`tolerance_percent`], `any_of`, a list of ways |
 | way | `all_of`, a list of places, [`separate_departments`] |
 | place | `role`, [`count`], [`from`] |
@@ -104,8 +120,10 @@ NOTES.md has the finer rules, and the choices that were made where SPEC.md is si
 - Nobody fills two places in a joint approval, and nobody who requested the contract or an amendment up to today's fills any, by their own hand, as a stand-in or through one. Where departments have to be separate, they are.
 - Each place is filled by someone who held a post on the day they signed, and who on that day either had the role, or was a stand-in, with today's value within any limit, for someone who had it. Whoever had the role meets the place's `from`, by their department and the reporting lines of that day, above whoever requested the version that was signed.
 - Each suggested group would complete the approval of today's version by signing on the day of the decision, and no smaller part of it would. If anybody could complete it that day, a group is suggested.
-- The list of groups says that it's cut short only if it has reached its limit. Otherwise, any people who could complete the approval include a group that's listed.
+- Nobody who's away on the day of the decision is in a suggested group, unless the approval can't be completed without someone who's away.
+- The list of groups says that it's cut short only if it has reached its limit. Otherwise, any people who could complete the approval, and aren't away that day, include a group that's listed. If it can't be completed without someone who's away, that holds of any people who could complete it.
 - The approvals listed as not counted are exactly those of these requesters, those dated later and those that could fill no place of a rule for which they stand. Each has the first reason that fits, and one that was signed before an amendment has the value that it was for.
+- Who's away never changes whether it's authorized, which rules are met, or which approvals are listed as not counted and why.
 
 **Proved** of the code around it:
 - A `Company` has just the people, rules, departments and categories that it was given, and nobody in it has two posts on one day.
@@ -117,10 +135,10 @@ NOTES.md has the finer rules, and the choices that were made where SPEC.md is si
 - They start from the records once those have been read. Two different names are two people, or two departments, and the dates of approvals and amendments are taken as true.
 - The network flow that steers the search isn't proved, and isn't trusted. Its choice of signers, or its word that the places can't be filled, is only taken if a proved check agrees, and otherwise the search goes on.
 
-**Only tested,** on random companies: that the groups are in order, with none listed twice and no name twice in one; that a list which says it's cut short really has more; that a loop in the reporting lines is refused, and sound records aren't; that two spellings of one name are refused; and that the check agrees with the flow, which keeps the search fast. A brute-force model also checks whole decisions, with and without amendments, in case a claim misstates a rule.
+**Only tested,** on random companies: that the groups are in order, with none listed twice and no name twice in one; that a list which says it's cut short really has more; that a period away which doesn't include the day of the decision changes nothing at all, even in a list that's cut short; that who's away doesn't change which signers are shown in a rule's places; that a loop in the reporting lines is refused, and sound records aren't; that two spellings of one name are refused; and that the check agrees with the flow, which keeps the search fast. A brute-force model also checks whole decisions, with and without amendments and people away, in case a claim misstates a rule.
 
 **Only tested,** by examples: reading the files and options, refusing other bad input, the day that the command decides for, and the rest of the report.
 
-The claims are at the top of `decide`, in src/approval.stet, and `stet prove --list-claims` lists them. src/lemmas/ has the longer proofs.
+The claims are at the top of `decide` and `away_changes_only_groups`, in src/approval.stet, and `stet prove --list-claims` lists them. src/lemmas/ has the longer proofs.
 
 In a company of 50,000 people with 5,000 managers, a verdict takes about 0.1 s, and ten groups for three overlapping rules take about 1 s. Very large quorums are slower: ten groups for a majority of 200 take about 6 s, and for one of 400 about 40 s. Fitting is a search, so a contrived web of stand-ins or rules could take far longer.
