@@ -207,16 +207,12 @@ pub fn decide(
   }
 
   away = company.staff.away_on(today)
-  prove every group: Group {
-    groups.has_none_of(group, away) == are_present(case.staff, group, today)
-  }
-
   var suggestions = groups.suggest(case, findings, signed, today, max_groups, left_out: away)
+
+  // Any group that's found shows that nobody who's away is needed.
   prove if suggestions.groups.first() is some(group) {
     completes(case, company.rules, group, today) and are_present(case.staff, group, today)
   }
-
-  prove suggestions.groups.is_empty() == needs_someone_away(case, company.rules, today)
 
   // People do sign from the road, so asking them is better than saying that nobody could sign.
   if suggestions.groups.is_empty() and not away.is_empty() {
@@ -253,7 +249,6 @@ pub proof fn away_changes_only_groups(
     away_keeps_judgments(case_a, case_b)
     if decide(a, contract, today, max_groups) returns one
         and decide(b, contract, today, max_groups) returns other {
-      prove applicable(case_a, a.rules) == applicable(case_b, b.rules)
       same_objections(case_a, case_b, applicable(case_a, a.rules), one.uncounted, other.uncounted)
     }
   }

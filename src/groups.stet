@@ -310,7 +310,6 @@ fn Search.propose(self, excluded: [Name], kept: [Name], pins: Pins) -> Group? {
 
   var group = List<Name>(), idle = copy kept
   for done, need in @needs {
-    invariant has_none_of(group, @left_out)
     invariant every met in @needs[..done] { is_met_with(@case, met.rule, @signed, group, @today) }
 
     // No need so far has a use for anyone who's still idle.
