@@ -114,15 +114,16 @@ NOTES.md has the finer rules, and the choices that were made where SPEC.md is si
 
 **Proved,** for every decision that `decide` returns:
 - The value is all that today's version can cost, to the cent. It's unlimited just when paid renewals have no end. Each amendment up to today's is listed, oldest first, with its day, its requester and the value that it replaced.
-- The rules that it reports are exactly those that apply to that value. Each is shown as met just when the signers can be arranged to fill all the places of one of its ways, by approvals that stand for that rule and aren't dated after the day of the decision.
-- An approval of an earlier version stands for a rule just when neither value is unlimited, and today's is at most the value signed plus the rule's tolerance. That holds however many amendments there are.
+- The rules that it reports are exactly those that apply to the contract at that value. Each is shown as met just when the signers can be arranged to fill all the places of one of its ways. Approvals dated after today, the day of the decision, aren't used.
+- An approval of an earlier version is still good for a rule just when neither value is unlimited, and today's is at most the value signed plus the rule's tolerance. That holds however many amendments there are.
 - It's authorized just when every rule that it reports is shown as met, and one of them isn't extra.
 - Nobody fills two places in a joint approval, and nobody who requested the contract or an amendment up to today's fills any, by their own hand, as a stand-in or through one. Where departments have to be separate, they are.
-- Each place is filled by someone who held a post on the day they signed, and who on that day either had the role, or was a stand-in, with today's value within any limit, for someone who had it. Whoever had the role meets the place's `from`, by their department and the reporting lines of that day, above whoever requested the version that was signed.
-- Each suggested group would complete the approval of today's version by signing on the day of the decision, and no smaller part of it would. If anybody could complete it that day, a group is suggested.
-- Nobody who's away on the day of the decision is in a suggested group, unless the approval can't be completed without someone who's away.
-- The list of groups says that it's cut short only if it has reached its limit. Otherwise, any people who could complete the approval, and aren't away that day, include a group that's listed. If it can't be completed without someone who's away, that holds of any people who could complete it.
-- The approvals listed as not counted are exactly those of these requesters, those dated later and those that could fill no place of a rule for which they stand. Each has the first reason that fits, and one that was signed before an amendment has the value that it was for.
+- Whoever fills a place held a post on the day they signed, and on that day had the role or stood in for someone who had it. A stand-in's limit is held against today's value, and not the value that they signed.
+- The person with the role met the place's `from` on the day of signing. The reporting line is that of whoever requested the version that was signed.
+- Each suggested group would complete the approval of today's version by signing today, and no smaller part of it would. If anybody could complete it today, a group is suggested.
+- If the people who aren't away today could complete the approval, nobody who's away is suggested. If they couldn't, anyone who's away may be, even where a colleague in the office could sign instead.
+- A list that doesn't say it's cut short has every group that those two rules allow. One that does has reached its limit, and may leave out a smaller group than it shows.
+- An approval is listed as not counted just when its signer requested a version up to today's, it's dated after today, or it could fill no place of a rule that it's still good for. Each has the first reason that fits, and one that was signed before an amendment has the value that it was for.
 - Who's away never changes whether it's authorized, which rules are met, or which approvals are listed as not counted and why.
 
 **Proved** of the code around it:
@@ -133,12 +134,19 @@ NOTES.md has the finer rules, and the choices that were made where SPEC.md is si
 **Where the proofs stop:**
 - They cover calls that return, and don't show that a call ends, how long it takes, or that it can't panic. Indexes, sums and the flow network's edges are checked as the program runs. No rule above rests on such a check.
 - They start from the records once those have been read. Two different names are two people, or two departments, and the dates of approvals and amendments are taken as true.
-- The network flow that steers the search isn't proved, and isn't trusted. Its choice of signers, or its word that the places can't be filled, is only taken if a proved check agrees, and otherwise the search goes on.
+- The search for signers takes hints from a network flow, which isn't proved. A hint is only used if a proved check agrees, so a bad one can cost time, but can't make the answer wrong.
 
-**Only tested,** on random companies: that the groups are in order, with none listed twice and no name twice in one; that a list which says it's cut short really has more; that a period away which doesn't include the day of the decision changes nothing at all, even in a list that's cut short; that who's away doesn't change which signers are shown in a rule's places; that a loop in the reporting lines is refused, and sound records aren't; that two spellings of one name are refused; and that the check agrees with the flow, which keeps the search fast. A brute-force model also checks whole decisions, with and without amendments and people away, in case a claim misstates a rule.
+**Only tested,** on random companies:
+- The groups are in order, with none listed twice and no name twice in one. A list that says it's cut short really has more.
+- A period away that doesn't include today changes nothing at all, even in a list that's cut short.
+- Who's away doesn't change which signers are shown in a rule's places.
+- A loop in the reporting lines is refused, and sound records aren't.
+- Two names that differ only in capitals, spacing, invisible characters or forms of a letter are refused.
+- When the flow says that the places can't be filled, the proved check agrees.
+- Whole decisions match a brute-force model, with and without amendments and people away, in case a claim misstates a rule.
 
 **Only tested,** by examples: reading the files and options, refusing other bad input, the day that the command decides for, and the rest of the report.
 
 The claims are at the top of `decide` and `away_changes_only_groups`, in src/approval.stet, and `stet prove --list-claims` lists them. src/lemmas/ has the longer proofs.
 
-In a company of 50,000 people with 5,000 managers, a verdict takes about 0.1 s, and ten groups for three overlapping rules take about 1 s. Very large quorums are slower: ten groups for a majority of 200 take about 6 s, and for one of 400 about 40 s. Fitting is a search, so a contrived web of stand-ins or rules could take far longer.
+In a company of 50,000 people with 5,000 managers, a verdict takes about 0.1 s, and ten groups for three overlapping rules take about 1 s. Very large quorums are slower: ten groups for a majority of 200 take about 6 s, and for one of 400 about 40 s. Fitting is a search, and some ordinary cases take minutes, even in a small company. That has been seen where a few directors stand in for the rest, and a rule needs several directors and a manager from separate departments. REVIEWS.md has the example.
