@@ -612,3 +612,27 @@ test "the report doesn't say that no group could sign when those who could are a
   company = with_away([("Dora", today), ("Sam", today)])
   expect_result("goods", large_costs, suggesting(["Dora", "Fay + Sam", "Ivan + Sam"]), company)
 }
+
+test "a rule whose last category was removed is refused, and doesn't cover goods" with scenarios {
+  company = `
+    {"departments": ["Sales"],
+    "categories": ["goods", "software"],
+    "people": {
+      "Rae": {"posts": [{"from": "2020-01-01", "department": "Sales"}]},
+      "Sam": {"posts": [{"from": "2020-01-01", "department": "Sales", "roles": ["manager"]}]}
+    },
+    "rules": [{"name": "Software", "categories": [], "any_of": [{"all_of": [{"role": "manager"}]}]}]}
+    `
+
+  fields = `"costs": {"first_term": 3000000}, "approvals": [{"signer": "Sam", "day": "2027-01-05"}]`
+  expected = refusal(`company.json: "rules[0].categories": can't be empty`)
+  expect_result("goods", fields, expected, company)
+}
+
+test "a rule with no departments is refused, though it wouldn't apply" with scenarios {
+  company = demo_company.replace(`"is_extra": true`, `"is_extra": true, "departments": []`)
+  fields =
+    `"costs": {"first_term": 3000000}, "approvals": [{"signer": "Dora", "day": "2027-01-05"}]`
+  expected = refusal(`company.json: "rules[2].departments": can't be empty`)
+  expect_result("goods", fields, expected, company)
+}
