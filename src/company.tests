@@ -120,3 +120,7 @@ test "two names are refused just when they read the same" (kind: Kind, is_same: 
 
   if parts == others { expect Company.new(records) fails _ } else { _ = Company.new(records) }
 }
+
+test "any records that the library writes can be read back" (records: Records) {
+  expect json.decode_strict<Records>(json.encode(records)) == records
+}

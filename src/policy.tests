@@ -43,3 +43,18 @@ test "a tolerance is at least 0, and has up to two decimal places" {
   expect read_tolerance("0") == 0 and read_tolerance("250.25") == 250.25
   expect read_tolerance(each("-0.01", "0.001")) fails json.Error { .. }
 }
+
+// Go writes an empty list as null.
+test "a rule never applies outside what its field lists, and has to list something" {
+  (field, contracts_own) = each(("categories", "goods"), ("departments", "sales"))
+  written = each(`[]`, `null`, `["other"]`, `["goods"]`, `["other", "sales"]`, `["goods", "sales"]`)
+  start = `{"name": "x", "any_of": [{"all_of": [{"role": "director"}]}], `
+  text = start + "\"{field}\": {written}}"
+  if written.contains(`"`) {
+    expect json.decode_strict<Rule>(text).applies_to(purchase(0), :unlimited)
+      == written.contains(contracts_own)
+  } else {
+    expect json.decode_strict<Rule>(text) fails json.Error { .. }
+    expect json.decode<Rule>(text) fails json.Error { .. }
+  }
+}
