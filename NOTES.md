@@ -13,6 +13,8 @@
 7. An approval never counts toward a rule for more than the value signed plus that rule's tolerance, however many amendments there are.
 8. Who's away never changes the verdict, which rules are met, or which approvals count.
 9. A period away that doesn't include today changes nothing in the answer.
+10. A rule that lists categories or departments never applies outside them.
+11. The library can read any records that it writes.
 
 "Today" is the day of the decision. The version on a day is the last amendment dated on or before it, or else the original, and an approval is for the version on its own day.
 

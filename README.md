@@ -102,7 +102,8 @@ The files in demo/ show the layout. Fields in brackets may be left out, and an u
 | costs | `first_term`, [`one_off`], [`renewals`] |
 | renewals | `price` of the first one, [`increase_percent`] for each after it, [`times`] |
 
-- A rule applies if the contract's category and department are among those that it lists, if it lists any, and the value is more than `over` and at most `up_to`. Every rule that applies has to be met, in any one of its ways.
+- A rule applies if the contract's category and department are among those that it lists, and the value is more than `over` and at most `up_to`. Every rule that applies has to be met, in any one of its ways.
+- Leave out a rule's `categories` or `departments` to cover them all. An empty list or a null is refused, whether or not the rule would apply. Earlier versions of the library wrote `[]` for all, so remove those fields from records that they wrote.
 - Mark a side condition, such as a legal review, with `"is_extra": true`. It then can't authorize a contract that no other rule covers.
 - A place's `from` is `"anywhere"` (the default), `{"department": "Legal"}`, `"contract_department"`, `"requesters_manager"` or `"above_requester"`.
 - Without `times`, a contract renews until it's canceled. Unless that's free, its value is above every limit.

@@ -33,6 +33,7 @@ pub type Post = staff.Post
 pub type StandIn = staff.StandIn
 pub type Period = staff.Period
 pub type Rule = policy.Rule
+pub type Names = policy.Names
 pub type Ways = policy.Ways
 pub type Way = policy.Way
 pub type Places = policy.Places

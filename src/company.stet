@@ -86,8 +86,14 @@ pub spec fn lists_all_of(company: Company, contract: Contract) -> Bool {
 
 // Roles aren't checked. One that nobody holds may be vacant, and it can't authorize anything.
 fn Company.check_rule(self, rule: Rule) fails Problem {
-  for category in rule.categories { @check_category(category) }
-  for department in rule.departments { @check_department(department) }
+  if rule.categories is some(some(categories)) {
+    for category in categories { @check_category(category) }
+  }
+
+  if rule.departments is some(some(departments)) {
+    for department in departments { @check_department(department) }
+  }
+
   for way in rule.any_of {
     for place in way.all_of {
       if place.from is :department(department) { @check_department(department) }

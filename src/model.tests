@@ -8,7 +8,7 @@ import ./contract { Amendment, Approval, Contract }
 import ./history { Change }
 import ./judging { Fit }
 import ./names { Name }
-import ./policy { Place, Rule, Scope, Way }
+import ./policy { Names, Place, Rule, Scope, Way }
 import ./pricing { Amount, Costs, Money, Percent, Renewals, Value }
 import ./samples { company_of, january, period, post, stand_in }
 import ./staff { Period, Person, Post, StandIn }
@@ -68,10 +68,16 @@ fn World.is_within(self, limit: Money?) -> Bool {
   @cents() is some(cents) and cents <= most.units
 }
 
+// A field that's left out means all.
+fn is_among(field: Names??, name: Name) -> Bool {
+  given = field else return true
+  given is some(listed) and listed.has(name)
+}
+
 fn World.rules_to_meet(self) -> List<Rule> {
   @rules.filter(rule => {
-    (rule.categories == [] or rule.categories.has(@contract.category))
-      and (rule.departments == [] or rule.departments.has(@contract.department))
+    is_among(rule.categories, @contract.category)
+      and is_among(rule.departments, @contract.department)
       and (rule.over is none or not @is_within(rule.over))
       and @is_within(rule.up_to)
   })
@@ -278,12 +284,16 @@ fn random_way(edit rng: Rng) -> Way {
   Way { all_of: places, separate_departments: rng.below(3) == 0 }
 }
 
+fn left_out_if_empty(take names: List<Name>) -> Names?? {
+  if names.is_empty() { none } else { some(some(names)) }
+}
+
 fn random_rule(edit rng: Rng, name: Name) -> Rule {
   over = rng.below(4)
   Rule {
     name,
-    categories: categories.filter(_ => rng.below(5) == 0),
-    departments: departments.filter(_ => rng.below(6) == 0),
+    categories: left_out_if_empty(categories.filter(_ => rng.below(5) == 0)),
+    departments: left_out_if_empty(departments.filter(_ => rng.below(6) == 0)),
     over: if rng.below(5) == 0 { Amount(over) } else { none },
     up_to: if rng.below(5) == 0 { Amount(over + 1 + rng.below(2)) } else { none },
     is_extra: rng.below(6) == 0,
