@@ -470,9 +470,9 @@ test "two amendments on one day are refused" with scenarios {
   expect_result("goods", fields, refusal(message))
 }
 
-// The tolerant company, where each of these people is away for the periods that are listed.
-fn with_away(people: [(Str, Str)]) -> Text {
-  var company: Text = tolerant_company
+// The same records, but each of these people is away for the periods that are listed.
+fn with_away(people: [(Str, Str)], records: Str = tolerant_company) -> Text {
+  var company: Text = records
   for (name, periods) in people {
     start = "\"{name}\": \{"
     company = company.replace(start, "{start}\"away\": [{periods}], ")
@@ -635,4 +635,71 @@ test "a rule with no departments is refused, though it wouldn't apply" with scen
     `"costs": {"first_term": 3000000}, "approvals": [{"signer": "Dora", "day": "2027-01-05"}]`
   expected = refusal(`company.json: "rules[2].departments": can't be empty`)
   expect_result("goods", fields, expected, company)
+}
+
+const away_today = `{"from": "2027-01-04", "until": "2027-01-15"}`
+
+test "only the one who's needed is suggested from among those who are away" with scenarios {
+  company =
+    with_away([("Lee", away_today), ("Dora", away_today), ("Fay", away_today)], demo_company)
+  with_demo(() => {
+    write_file("company.json", company)
+    result = run_command("company.json contract.json --on 2027-01-07 --groups {each(1, 10)}")
+    expect result.exit_code == 1
+    expect result.stdout.ends_with("by signing today:\n  Ivan + Lee (away)\n")
+    expect result.stdout.count("(away)") == 1
+  })
+}
+
+const two_directors = `
+  {"departments": ["Sales", "Finance", "Legal"], "categories": ["goods"],
+  "people": {
+    "Rae": {"posts": [{"from": "2020-01-01", "department": "Sales"}]},
+    "Dora": {"posts": [{"from": "2020-01-01", "department": "Sales", "roles": ["director"]}]},
+    "Dan": {"posts": [{"from": "2020-01-01", "department": "Finance", "roles": ["director"]}]},
+    "Fay": {"posts": [{"from": "2020-01-01", "department": "Finance", "roles": ["manager"]}]},
+    "Sam": {"posts": [{"from": "2020-01-01", "department": "Sales", "roles": ["manager"]}]},
+    "Lee": {"posts": [{"from": "2020-01-01", "department": "Legal", "roles": ["counsel"]}]}
+  },
+  "rules": [
+    {"name": "Spend", "any_of": [
+      {"all_of": [{"role": "director"}]},
+      {"all_of": [{"role": "manager", "count": 2}], "separate_departments": true}
+    ]},
+    {"name": "Legal", "is_extra": true, "any_of": [{"all_of": [{"role": "counsel"}]}]}
+  ]}
+  `
+
+// Checks the report for that company, when these people are away and nobody has signed.
+fn expect_groups_without(away: [Str], groups: [Str]) {
+  start = """
+    incomplete
+    Value: 50,000.00
+
+    Spend: not met. It needs one of:
+      director
+      2 x manager, from separate departments
+
+    Legal: not met. It needs one of:
+      counsel
+
+    Any one of these groups could complete the approval by signing today:
+
+    """
+
+  stdout = start + groups.map(group => "  {group}\n").join("")
+  company = with_away(away.map(name => (name, away_today)), two_directors)
+  fields = `"costs": {"first_term": 50000}`
+  expect_result("goods", fields, CommandResult { exit_code: 1, stdout }, company)
+}
+
+test "a director who's away isn't suggested in place of two managers who are in" with scenarios {
+  expect_groups_without(["Dora", "Dan", "Lee"], ["Fay + Lee (away) + Sam"])
+}
+
+test "one group may have more people away than another" with scenarios {
+  expect_groups_without(
+    ["Dora", "Dan", "Fay", "Sam"],
+    ["Dan (away) + Lee", "Dora (away) + Lee", "Fay (away) + Lee + Sam (away)"],
+  )
 }
