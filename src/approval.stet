@@ -145,16 +145,16 @@ pub fn decide(
     }
   }
 
-  // **Nobody waits on someone who's away,** unless the approval can't be completed without one.
+  // **Nobody waits on someone who's away,** unless the rest of their group, with everyone who isn't
+  // away, couldn't complete the approval.
   claim if succeeds and result.verdict is :incomplete(suggestions) {
     case = Case { staff: company.staff, history: History.new(contract, today) }
-    needs_someone_away(case, company.rules, today)
-      or every group in suggestions.groups { are_present(company.staff, group, today) }
+    every group in suggestions.groups { needs_all_who_are_away(case, company.rules, group, today) }
   }
 
   // **No group is missed.** The list is only cut short at the limit. Otherwise, any people who
   // could complete the approval include a group that's listed, unless one of them is away and
-  // nobody who's away is needed.
+  // isn't needed.
   claim if succeeds and result.verdict is :incomplete(suggestions) {
     case = Case { staff: company.staff, history: History.new(contract, today) }
     if suggestions.has_more {
@@ -162,8 +162,7 @@ pub fn decide(
     } else {
       suggestions.groups.size <= max_groups and every other: Group {
         if completes(case, company.rules, other, today)
-            and (are_present(company.staff, other, today)
-              or needs_someone_away(case, company.rules, today)) {
+            and needs_all_who_are_away(case, company.rules, other, today) {
           includes_one_of(other, suggestions.groups)
         }
       }
@@ -292,9 +291,16 @@ spec fn are_present(staff: Staff, group: [Name], day: Date) -> Bool {
   every name in group { not is_away(staff, name, day) }
 }
 
-spec fn needs_someone_away(case: Case, rules: [Rule], today: Date) -> Bool {
-  every group: Group {
-    if completes(case, rules, group, today) { not are_present(case.staff, group, today) }
+spec fn needs_all_who_are_away(case: Case, rules: [Rule], group: [Name], today: Date) -> Bool {
+  opaque
+  every member in group {
+    every others: Group {
+      if is_away(case.staff, member, today)
+          and not others.has(member)
+          and (every name in others { group.has(name) or not is_away(case.staff, name, today) }) {
+        not completes(case, rules, others, today)
+      }
+    }
   }
 }
 

@@ -221,11 +221,14 @@ fn World.is_away(self, name: Name) -> Bool {
   })
 }
 
-// Returns the groups with nobody who's away, or all of them if that would leave none.
+// Someone who's away is needed if the rest of their group, together with everyone who isn't away,
+// couldn't complete the approval.
 fn World.groups_to_suggest(self) -> List<List<Name>> {
-  groups = @minimal_groups()
-  present = groups.filter(group => not group.any(name => @is_away(name)))
-  if present.is_empty() { groups } else { present }
+  present = @people.map(((name, _)) => name).filter(name => not @is_away(name))
+  @minimal_groups().filter(group => group.all(member => {
+    rest = group.filter(name => name != member)
+    not @is_away(member) or not @is_authorized_with(rest + present)
+  }))
 }
 
 // People report only to those before them in this list, so there's never a loop.
@@ -490,16 +493,19 @@ test "so does a fixed run of amended contracts" {
 test "so does a fixed run with people away, who are sometimes left out and sometimes needed" {
   set_time_limit(120s)
 
-  var rng = random.new(3), shortened = 0, needed = 0
+  var rng = random.new(3), shortened = 0, needed = 0, both = 0
   for _ in 0..2000 {
     world = random_world_with_absences(edit rng)
     groups = compare(world, limit: 100)
     if groups.is_empty() { continue }
-    if groups.size < world.minimal_groups().size { shortened += 1 }
-    if groups.any(group => group.any(name => world.is_away(name))) { needed += 1 }
+    is_shortened = groups.size < world.minimal_groups().size
+    is_needed = groups.any(group => group.any(name => world.is_away(name)))
+    shortened += Int(is_shortened)
+    needed += Int(is_needed)
+    both += Int(is_shortened and is_needed)
   }
 
-  expect shortened > 100 and needed > 100
+  expect shortened > 100 and needed > 100 and both > 100
 }
 
 // The decision on the world, with just those of its periods away that are kept.
