@@ -1,7 +1,7 @@
 # Notes
 
 ## Open questions about the spec
-- **What should be suggested when every group that could complete the approval has someone who's away?** Leaving them all out would break rule 6, and the report would say that no group could complete it, though people sign from the road. So in just that case the groups are listed as if nobody were away, and the report doesn't mark who is. Should it mark them, or should rule 6 give way and the list be empty?
+None.
 
 ## Rules that must always hold
 1. A contract is authorized only if the table covers it and every rule that applies has all of its places filled. If the signers can be arranged to do that, it is authorized.
@@ -15,6 +15,8 @@
 9. A period away that doesn't include today changes nothing in the answer.
 10. A rule that lists categories or departments never applies outside them.
 11. The library can read any records that it writes.
+12. Nobody who's away is suggested unless they're needed, or without being marked.
+13. No time is saved by guessing: every verdict is exact, no suggested group has anyone to spare, and a list that doesn't say it's cut short is whole.
 
 "Today" is the day of the decision. The version on a day is the last amendment dated on or before it, or else the original, and an approval is for the version on its own day.
 
@@ -36,9 +38,8 @@
 - An approval that could fill no place of any rule gets the first reason that fits: its signer requested the contract; they requested an amendment; its day hasn't come; it would fill no place even if earlier approvals always stood; it was signed before an amendment.
 
 ### Being away
-- Nobody who's away today is in a suggested group, so long as the people who aren't away could complete the approval. If they couldn't, rule 6 comes first.
 - Only `away` says who's away, and having a stand-in doesn't. The stand-in of someone who's away may be suggested, unless they're away too.
-- Groups that are left out for having someone who's away count toward neither `--groups` nor "(and other groups)".
+- Groups that are left out for having someone who's away and isn't needed count toward neither `--groups` nor "(and other groups)".
 - A period needs both `from` and `until`, and includes both days. Periods may overlap, and one that ends before it starts is refused, whatever day is decided for.
 
 ### Decided by the owner

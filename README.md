@@ -49,7 +49,7 @@ An amendment's costs replace the earlier ones whole, and the days have to strict
 
 ## People who are away
 
-Give a person `away`, a list of periods, and they're left out of the suggested groups on those days.
+Give a person `away`, a list of periods, and on those days they're only suggested if they're needed.
 
 ```json
 "away": [{"from": "2027-01-04", "until": "2027-01-15"}]
@@ -60,7 +60,13 @@ Give a person `away`, a list of periods, and they're left out of the suggested g
 - Having a stand-in doesn't make someone away. The stand-in of someone who's away is still suggested, unless they're away too.
 - Being away takes no authority from anyone. An approval counts just the same if its signer was away then, or is now.
 
-**If the approval can't be completed without someone who's away,** as when the only counsel is on holiday, the groups are listed as if nobody were away. The report doesn't mark who is.
+**Someone who's away is needed in a group** if the rest of that group, together with everyone who isn't away, couldn't complete the approval. That's the whole test, so one group may have more people away than another. With Lee, Dora and Fay away, the demo's only group is:
+
+```text
+  Ivan + Lee (away)
+```
+
+The mark plays no part in the order of the groups, and appears nowhere else.
 
 ## The library
 
@@ -81,7 +87,7 @@ pub fn who_to_ask(company_json: Str, contract_json: Str, today: Date) -> Text {
 }
 ```
 
-A decision also has the value, the amendments up to today's (`changes`), who filled each place of each rule, and the approvals that didn't count. signatures.stet lists the types.
+The suggestions' `away` is the set of those in the groups who are away. A decision also has the value, the amendments up to today's (`changes`), who filled each place of each rule, and the approvals that didn't count. signatures.stet lists the types.
 
 ## The input
 

@@ -152,6 +152,15 @@ pub fn decide(
     every group in suggestions.groups { needs_all_who_are_away(case, company.rules, group, today) }
   }
 
+  // The decision names just those in its groups who are away.
+  claim if succeeds and result.verdict is :incomplete(suggestions) {
+    every name: Name {
+      suggestions.away.has(name)
+        == (is_away(company.staff, name, today)
+          and any group in suggestions.groups { group.has(name) })
+    }
+  }
+
   // **No group is missed.** The list is only cut short at the limit. Otherwise, any people who
   // could complete the approval include a group that's listed, unless one of them is away and
   // isn't needed.
@@ -206,18 +215,7 @@ pub fn decide(
   }
 
   away = company.staff.away_on(today)
-  var suggestions = groups.suggest(case, findings, signed, today, max_groups, left_out: away)
-
-  // Any group that's found shows that nobody who's away is needed.
-  prove if suggestions.groups.first() is some(group) {
-    completes(case, company.rules, group, today) and are_present(case.staff, group, today)
-  }
-
-  // People do sign from the road, so asking them is better than saying that nobody could sign.
-  if suggestions.groups.is_empty() and not away.is_empty() {
-    suggestions = groups.suggest(case, findings, signed, today, max_groups, left_out: Set())
-  }
-
+  suggestions = groups.suggest(case, findings, signed, today, max_groups, away)
   Decision { verdict: :incomplete(suggestions), value, changes, findings, uncounted }
 }
 
@@ -285,10 +283,6 @@ spec fn completes(case: Case, rules: [Rule], group: [Name], today: Date) -> Bool
   opaque
   signed = case.history.contract.approvals.filter(approval => approval.day <= today)
   are_enough(case, rules, signed + group.map(signer => Approval { signer, day: today }))
-}
-
-spec fn are_present(staff: Staff, group: [Name], day: Date) -> Bool {
-  every name in group { not is_away(staff, name, day) }
 }
 
 spec fn needs_all_who_are_away(case: Case, rules: [Rule], group: [Name], today: Date) -> Bool {

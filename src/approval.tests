@@ -279,10 +279,12 @@ test "an approval counts though its signer was away then, or is now" {
 }
 
 // Lee is the only counsel.
-test "if every group has someone who's away, they're all suggested as usual" {
+test "if every group has someone who's away, only those who are needed are asked" {
   company = acme([("lee", 1, 31), ("dora", 1, 31)])
-  expect groups_for(purchase(5000), 20, company) == "dora+lee, fay+lee, lee+sam, lee+sue"
-  expect suggested(company, purchase(5000), 20, 1).has_more
+  expect groups_for(purchase(5000), 20, company) == "fay+lee, lee+sam, lee+sue"
+  expect suggested(company, purchase(5000), 20).away.keys() == ["lee"]
+  expect suggested(company, purchase(5000), 20, 2).has_more
+  expect not suggested(company, purchase(5000), 20, 3).has_more
 }
 
 test "one person who meets two rules is suggested before a pair" {

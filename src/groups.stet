@@ -17,13 +17,14 @@ pub type Limit = Int where it >= 1
 pub data Suggestions {
   groups: List<Group> = [],  // smaller ones first, and none with a member who isn't needed
   has_more: Bool = false,    // whether the limit left any out
+  away: Set<Name> = Set(),   // those in the groups who are away today
 }
 
 // The signatures that could go toward one way of meeting a rule.
 data Pool {
   way: Way,
   given: List<Signature>,
-  possible: List<Signature>,  // if everyone who isn't left out signed today
+  possible: List<Signature>,  // if everyone signed today
   helpers: Set<Name>,         // the signers of those
 }
 
@@ -33,11 +34,11 @@ type Search {
   case: Case,
   signed: [Approval],
   today: Date,
-  left_out: read Set<Name>,
+  away: read Set<Name>,
   needs: List<Need>,
   usefulness: Map<Name, Int>,  // how many of the needs each person could help with
 }
-  claim every need in @needs { is_stocked(@case, @signed, @today, @left_out, need) }
+  claim every need in @needs { is_stocked(@case, @signed, @today, need) }
 
 // For the indexes of some needs, the index of the one pool that's to meet each.
 type Pins = Map<Int, Size>
@@ -45,15 +46,24 @@ type Pins = Map<Int, Size>
 // The most joint ways of one rule that are searched together. It only affects speed.
 const max_mixed_ways = 3
 
-// The groups that have all of `kept` and none of `excluded`, and that fill the pinned pools, are
-// found in this branch or below it.
-data Branch { group: Group, excluded: List<Name>, kept: List<Name>, pins: Pins }
+// Narrows the search to the groups that have all of `kept` and none of `excluded`, and that fill
+// the pinned pools.
+data Bounds {
+  excluded: List<Name> = [],
+  kept: List<Name> = [],
+  pins: Pins = Map(),
+  invited: List<Name>? = none,  // If there's a list, nobody else who's away may be asked.
+}
+
+// The groups within its bounds are found in this branch or below it.
+data Branch { group: Group, bounds: Bounds }
 
 pub fn approvals_by(group: [Name], day: Date) -> List<Approval> {
   group.map(signer => Approval { signer, day })
 }
 
-// Nobody in `left_out` is asked to sign, though a stand-in may be asked to sign for them.
+// Someone who's `away` is only in a group that couldn't do without them, even with the help of
+// everyone who isn't away.
 //
 // Any group other than a branch's own has to leave out one of that group's members. So leaving out
 // each member in turn reaches them all, and the search can stop as soon as it has enough.
@@ -63,9 +73,8 @@ pub fn suggest(
   signed: [Approval],
   today: Date,
   limit: Limit,
-  left_out: Set<Name>,
+  away: Set<Name>,
 ) -> Suggestions {
-  claim every group in result.groups { has_none_of(group, left_out) }
   claim every group in result.groups {
     judging.is_covered(findings) and meets_all(case, unmet_rules(findings), signed, group, today)
   }
@@ -78,9 +87,16 @@ pub fn suggest(
     }
   }
 
+  claim every group in result.groups {
+    asks_only_needed(case, unmet_rules(findings), signed, group, today, away)
+  }
+
+  claim every name: Name {
+    result.away.has(name) == (away.has(name) and any group in result.groups { group.has(name) })
+  }
+
   claim every other: Group {
     if judging.is_covered(findings)
-        and has_none_of(other, left_out)
         and meets_all(case, unmet_rules(findings), signed, other, today) {
       not result.groups.is_empty()
     }
@@ -89,29 +105,41 @@ pub fn suggest(
   claim if result.has_more { result.groups.size == limit } else { result.groups.size <= limit }
   claim every other: Group {
     if judging.is_covered(findings)
-        and has_none_of(other, left_out)
-        and meets_all(case, unmet_rules(findings), signed, other, today) {
+        and meets_all(case, unmet_rules(findings), signed, other, today)
+        and asks_only_needed(case, unmet_rules(findings), signed, other, today, away) {
       result.has_more or includes_one_of(other, result.groups)
     }
   }
 
   if not judging.is_covered(findings) { return Suggestions {} }
 
-  search = Search.new(case, findings, signed, today, left_out)
+  search = Search.new(case, findings, signed, today, away)
   prove every group: Group {
     suffices(search, group) == meets_all(case, unmet_rules(findings), signed, group, today)
   }
 
-  proof minimal_groups_stand_for_all(search)
-  pins: Pins = Map()
   prove every group: Group {
-    is_sought(search, group, [], [], pins) == is_minimal(search, group)
-  } by {
-    no_pins_no_limit(search, group, pins)
+    needs_its_absentees(search, group)
+      == asks_only_needed(case, unmet_rules(findings), signed, group, today, away)
   }
 
-  first = search.propose(excluded: [], kept: [], pins) else return Suggestions {}
-  var branches: List<Branch> = [Branch { group: first, excluded: [], kept: [], pins }]
+  proof minimal_groups_stand_for_all(search)
+  bounds = Bounds {}
+  prove every group: Group {
+    if suffices(search, group) { is_in_bounds(search, group, bounds) }
+  } by {
+    no_pins_no_limit(search, group, bounds.pins)
+  }
+
+  prove every group: Group {
+    is_sought(search, group, bounds) == is_minimal(search, group)
+  }
+
+  // Usually nobody who's away is needed, and then they needn't be tried at all.
+  first = search.propose(Bounds { invited: [] })
+    else search.propose(bounds)
+    else return Suggestions {}
+  var branches: List<Branch> = [Branch { group: first, bounds }]
   var found = Set<Group>(), has_more = false
   while not has_more and next_branch(branches, found) is some(index) {
     invariant every branch in branches { is_minimal(search, branch.group) }
@@ -149,7 +177,17 @@ pub fn suggest(
     minimal_groups_are_all_it_takes(search, groups, other)
   }
 
-  Suggestions { groups, has_more }
+  Suggestions { groups, has_more, away: away_among(groups, away) }
+}
+
+fn away_among(groups: [Group], away: Set<Name>) -> Set<Name> {
+  claim every name: Name {
+    result.has(name) == (away.has(name) and any group in groups { group.has(name) })
+  }
+
+  var listed = Set<Name>()
+  for group in groups { listed.extend(group.filter(name => away.has(name))) }
+  listed
 }
 
 // Small groups come first, and then new ones, which bring the search nearer to its limit.
@@ -162,15 +200,14 @@ fn Search.new(
   findings: [Finding],
   signed: [Approval],
   today: Date,
-  left_out: Set<Name>,
+  away: Set<Name>,
 ) -> Search {
   claim identical(result.case, case) and result.signed == signed and result.today == today
-  claim identical(result.left_out, left_out)
+  claim identical(result.away, away)
   claim result.needs.map(need => need.rule) == unmet_rules(findings)
 
-  var everyone = approvals_by(case.staff.people.keys(), today)
-  everyone.retain(approval => not left_out.has(approval.signer))
-  prove is_everyone(case, everyone, today, left_out)
+  everyone = approvals_by(case.staff.people.keys(), today)
+  prove is_everyone(case, everyone, today)
   var needs = findings.filter(finding => finding.fit is none).map(finding => Need {
     rule: finding.rule,
     pools: finding.rule.any_of.map(way => Pool.new(case, finding.rule, way, signed, everyone)),
@@ -185,33 +222,29 @@ fn Search.new(
 
   for edit need in needs {
     invariant needs.map(each => each.rule) == unmet_rules(findings)
-    invariant every each in needs { is_stocked(case, signed, today, left_out, each) }
+    invariant every each in needs { is_stocked(case, signed, today, each) }
 
     spec before = need
-    need.put_useful_first(usefulness)
-    proof order_is_ignored(case, signed, today, left_out, before, need)
+    need.put_best_first(away, usefulness)
+    proof order_is_ignored(case, signed, today, before, need)
   }
 
-  Search { case, signed, today, left_out, needs, usefulness }
+  Search { case, signed, today, away, needs, usefulness }
 }
 
-fn Need.put_useful_first(edit self, usefulness: Map<Name, Int>) {
+fn Need.put_best_first(edit self, away: Set<Name>, usefulness: Map<Name, Int>) {
   claim @rule == old @rule and @pools.size == old @pools.size
   claim every index, pool in @pools { is_reordered((old @pools)[index], pool) }
 
   for edit pool in @pools {
-    pool.possible.sort_by(signature => -usefulness[signature.signer])
+    pool.possible.sort_by(signature => (away.has(signature.signer), -usefulness[signature.signer]))
   }
 }
 
 fn Pool.new(case: Case, rule: Rule, way: Way, signed: [Approval], everyone: [Approval]) -> Pool {
   claim result.way == way
   claim every today: Date {
-    every left_out: Set<Name> {
-      if is_everyone(case, everyone, today, left_out) {
-        is_pool(case, rule, signed, today, left_out, result)
-      }
-    }
+    if is_everyone(case, everyone, today) { is_pool(case, rule, signed, today, result) }
   }
 
   possible = case.standing_signatures(rule, way, everyone)
@@ -220,26 +253,28 @@ fn Pool.new(case: Case, rule: Rule, way: Way, signed: [Approval], everyone: [App
 }
 
 fn Search.split(self, branch: Branch) -> List<Branch> {
+  proved require is_minimal(self, branch.group)
   claim every child in result { is_minimal(self, child.group) }
   claim every other: Group {
-    if is_sought(self, other, branch.excluded, branch.kept, branch.pins) {
+    if is_sought(self, other, branch.bounds) {
       is_within(branch.group, other) or lead_to(self, result, other)
     }
   }
 
-  index = @need_to_pin(branch.pins) else return @leave_out_each(branch, branch.pins)
+  Branch { group, bounds } = branch
+  index = @need_to_pin(bounds.pins) else return @leave_out_of(group, bounds)
   var children = List<Branch>()
   for at in 0..@needs[index].pools.size {
     invariant every other: Group {
-      if is_sought(self, other, branch.excluded, branch.kept, branch.pins)
+      if is_sought(self, other, bounds)
           and (any pool in @needs[index].pools[..at] { serves(pool, other) }) {
-        is_within(branch.group, other) or lead_to(self, children, other)
+        is_within(group, other) or lead_to(self, children, other)
       }
     }
 
-    var pins = copy branch.pins
-    pins[index] = at
-    children.append(@leave_out_each(branch, pins))
+    var pinned = copy bounds
+    pinned.pins[index] = at
+    children.append(@leave_out_of(group, pinned))
   }
 
   children
@@ -264,78 +299,98 @@ fn Need.open_pools(self, pin: Size?) -> [Pool] {
   @pools[at..at + 1]
 }
 
-fn Search.leave_out_each(self, branch: Branch, pins: Pins) -> List<Branch> {
+// The members who are away go first. A group that keeps them all can't need anyone else who's away,
+// so nobody else who's away is asked to replace a member who's in.
+fn Search.leave_out_of(self, group: Group, bounds: Bounds) -> List<Branch> {
+  proved require is_minimal(self, group)
   claim every child in result { is_minimal(self, child.group) }
   claim every other: Group {
-    if is_sought(self, other, branch.excluded, branch.kept, pins) {
-      is_within(branch.group, other) or lead_to(self, result, other)
+    if is_sought(self, other, bounds) { is_within(group, other) or lead_to(self, result, other) }
+  }
+
+  absentees = group.filter(name => @away.has(name))
+  kept = bounds.kept + absentees.filter(name => not bounds.kept.has(name))
+  settled = Bounds { ..bounds, kept, invited: absentees }
+  prove every other: Group {
+    if is_sought(self, other, bounds) and is_within(absentees, other) {
+      is_sought(self, other, settled)
     }
   }
 
-  var children = List<Branch>(), kept = copy branch.kept
-  for member in branch.group {
+  @leave_out_each(absentees, bounds) + @leave_out_each(group, settled)
+}
+
+fn Search.leave_out_each(self, members: [Name], bounds: Bounds) -> List<Branch> {
+  claim every child in result { is_minimal(self, child.group) }
+  claim every other: Group {
+    if is_sought(self, other, bounds) { is_within(members, other) or lead_to(self, result, other) }
+  }
+
+  var children = List<Branch>(), kept = copy bounds.kept
+  for member in members {
     invariant every other: Group {
-      if is_sought(self, other, branch.excluded, branch.kept, pins) {
-        is_within(kept, other) or lead_to(self, children, other)
-      }
+      if is_sought(self, other, bounds) { is_within(kept, other) or lead_to(self, children, other) }
     }
 
     if kept.has(member) { continue }
-    excluded = branch.excluded + [member]
+    narrower = Bounds { ..bounds, excluded: bounds.excluded + [member], kept }
     prove every other: Group {
-      if is_sought(self, other, branch.excluded, branch.kept, pins) and is_within(kept, other) {
-        other.has(member) or is_sought(self, other, excluded, kept, pins)
+      if is_sought(self, other, bounds) and is_within(kept, other) {
+        other.has(member) or is_sought(self, other, narrower)
       }
     }
 
-    if @propose(excluded, kept, pins) is some(group) {
-      children.push(Branch { group, excluded, kept, pins })
-    }
-
+    if @propose(narrower) is some(group) { children.push(Branch { group, bounds: narrower }) }
     kept.push(member)
   }
 
   children
 }
 
-// Returns a group that has none of `excluded`. For each need it takes the open way that adds the
-// fewest people, which tends to give the smallest group, but doesn't always.
+// Returns a group of people who may be asked, though it needn't have all who are kept. For each
+// need it takes the open way that adds the fewest people, which tends to give the smallest group,
+// but doesn't always.
 //
-// Returns none if there's no such group, or none could have a use for all of `kept`.
-fn Search.propose(self, excluded: [Name], kept: [Name], pins: Pins) -> Group? {
+// Returns none if there's no such group, or none could have a use for all who are kept.
+fn Search.propose(self, bounds: Bounds) -> Group? {
   claim if result is some(group) { is_minimal(self, group) }
   claim if result is none {
-    every other: Group { not is_sought(self, other, excluded, kept, pins) }
+    every other: Group { not is_sought(self, other, bounds) }
   }
 
-  var group = List<Name>(), idle = copy kept
+  claim if result is none and bounds.kept.is_empty() {
+    every other: Group { not is_in_bounds(self, other, bounds) }
+  }
+
+  if not bounds.kept.all(name => @may_ask(name, bounds)) { return none }
+
+  var group = List<Name>(), idle = copy bounds.kept
   for done, need in @needs {
     invariant every met in @needs[..done] { is_met_with(@case, met.rule, @signed, group, @today) }
 
     // No need so far has a use for anyone who's still idle.
     invariant every index in 0..done {
-      can_do_without(pools_for(self, index, pins), excluded, idle)
+      can_do_without(self, pools_for(self, index, bounds.pins), bounds, idle)
     }
 
     spec was_idle = idle
     var choices = List<List<Name>>()
-    pools = need.open_pools(pins.get(done))
+    pools = need.open_pools(bounds.pins.get(done))
     for tried, pool in pools {
-      invariant is_within(idle, was_idle) and can_do_without(pools[..tried], excluded, idle)
+      invariant is_within(idle, was_idle) and can_do_without(self, pools[..tried], bounds, idle)
       invariant if choices.is_empty() {
-        every earlier in pools[..tried] { is_ruled_out(earlier, excluded) }
+        every earlier in pools[..tried] { is_ruled_out(self, earlier, bounds) }
       }
 
-      invariant every people in choices { has_none_of(people, @left_out) }
       invariant every people in choices {
         is_met_with(@case, need.rule, @signed, group + people, @today)
       }
 
-      choices.push(@newcomers(need.rule, pool, group, excluded) else continue)
+      choices.push(@newcomers(need.rule, pool, group, bounds) else continue)
       idle.retain(name => not pool.helpers.has(name))
     }
 
-    best = try choices.min_by(people => (people.size, -people.sum(name => @usefulness[name])))
+    best = try choices.min_by(people => @cost_of(people))
     prove every met in @needs[..done] {
       is_met_with(@case, met.rule, @signed, group + best, @today)
     } by {
@@ -345,13 +400,67 @@ fn Search.propose(self, excluded: [Name], kept: [Name], pins: Pins) -> Group? {
     group.extend(best)
   }
 
-  proof idle_member_no_group(self, excluded, kept, pins, idle)
+  proof idle_member_no_group(self, bounds, idle)
   if not idle.is_empty() { return none }
+  @trimmed(@with_absentees_replaced(group))
+}
 
-  // Someone who was added for a later need may have made an earlier member unnecessary.
+// Fewer people are better, and then those who could help with more of the needs.
+fn Search.cost_of(self, people: [Name]) -> (Int, Int) {
+  (people.size, -people.sum(name => @usefulness[name]))
+}
+
+// Has people who are in take over from each member who's away, wherever they can.
+fn Search.with_absentees_replaced(self, take group: Group) -> Group {
+  proved require suffices(self, group)
+  claim suffices(self, result) and needs_its_absentees(self, result)
+
+  absentees = group.filter(name => @away.has(name))
+  for done, member in absentees {
+    invariant suffices(self, group)
+    invariant every name in group {
+      if @away.has(name) {
+        absentees[done..].has(name) or is_irreplaceable(self, group, name)
+      }
+    }
+
+    group = @completed_by_those_in(group.filter(name => name != member)) else continue
+  }
+
+  group
+}
+
+// Adds people who aren't away until the group is enough, or returns none if they can't make it so.
+fn Search.completed_by_those_in(self, start: Group) -> Group? {
+  claim if result is some(group) {
+    suffices(self, group) and adds_nobody_away(self, start, group)
+  }
+
+  claim if result is none {
+    every other: Group {
+      if adds_nobody_away(self, start, other) { not suffices(self, other) }
+    }
+  }
+
+  bounds = Bounds { invited: start }
+  var group = copy start
+  for need in @needs {
+    if @meets(need, group) { continue }
+    choices = need.pools.filter_map(pool => @newcomers(need.rule, pool, group, bounds))
+    group.extend(try choices.min_by(people => @cost_of(people)))
+  }
+
+  group
+}
+
+// Someone who was added for a later need may have made an earlier member unnecessary.
+fn Search.trimmed(self, take group: Group) -> Group {
+  proved require suffices(self, group) and needs_its_absentees(self, group)
+  claim is_minimal(self, result)
+
   for index in reverse 0..group.size {
     // The group stays enough, and whoever was needed is still needed once others have gone.
-    invariant suffices(self, group) and has_none_of(group, @left_out) and index <= group.size
+    invariant suffices(self, group) and needs_its_absentees(self, group) and index <= group.size
     invariant every member in group[index..] { is_needed(self, group, member) }
 
     others = group[..index] + group[index + 1..]
@@ -366,18 +475,17 @@ fn Search.propose(self, excluded: [Name], kept: [Name], pins: Pins) -> Group? {
 }
 
 // Returns who would have to sign, besides `group`, to fill the pool's places.
-fn Search.newcomers(self, rule: Rule, pool: Pool, group: [Name], excluded: [Name]) -> List<Name>? {
-  proved require rule.any_of.has(pool.way)
-    and is_pool(@case, rule, @signed, @today, @left_out, pool)
-  claim if result is some(people) { has_none_of(people, @left_out) }
+fn Search.newcomers(self, rule: Rule, pool: Pool, group: [Name], bounds: Bounds) -> List<Name>? {
+  proved require rule.any_of.has(pool.way) and is_pool(@case, rule, @signed, @today, pool)
+  claim if result is some(people) { is_allowed(self, people, bounds) }
   claim if result is some(people) { is_met_with(@case, rule, @signed, group + people, @today) }
-  claim if result is none { is_ruled_out(pool, excluded) }
+  claim if result is none { is_ruled_out(self, pool, bounds) }
 
   // The fit favors earlier candidates, so those that need nobody new come first.
   candidates = pool.given
     + pool.possible.filter(signature => group.has(signature.signer))
     + pool.possible.filter(signature => {
-      not group.has(signature.signer) and not excluded.has(signature.signer)
+      not group.has(signature.signer) and @may_ask(signature.signer, bounds)
     })
 
   signatures = try fitting.fit(pool.way, candidates)
@@ -393,11 +501,21 @@ fn Search.newcomers(self, rule: Rule, pool: Pool, group: [Name], excluded: [Name
   people
 }
 
+fn Search.may_ask(self, name: Name, bounds: Bounds) -> Bool {
+  not bounds.excluded.has(name)
+    and (bounds.invited is not some(invited) or not @away.has(name) or invited.has(name))
+}
+
+fn Search.meets(self, need: Need, group: [Name]) -> Bool {
+  claim result == is_met_with(@case, need.rule, @signed, group, @today)
+
+  judging.meet(@case, need.rule, @signed + approvals_by(group, @today)) is not none
+}
+
 fn Search.is_enough(self, group: [Name]) -> Bool {
   claim result == suffices(self, group)
 
-  approvals = @signed + approvals_by(group, @today)
-  @needs.all(need => judging.meet(@case, need.rule, approvals) is not none)
+  @needs.all(need => @meets(need, group))
 }
 
 // The approvals that there would be once the group had signed.
@@ -441,8 +559,25 @@ pub spec fn is_within(part: [Name], whole: [Name]) -> Bool {
   every name in part { whole.has(name) }
 }
 
-pub spec fn has_none_of(group: [Name], people: Set<Name>) -> Bool {
-  every name in group { not people.has(name) }
+// The rest of the group, with everyone who isn't away, couldn't do without any member who's away.
+pub spec fn asks_only_needed(
+  case: Case,
+  rules: [Rule],
+  signed: [Approval],
+  group: [Name],
+  today: Date,
+  away: Set<Name>,
+) -> Bool {
+  opaque
+  every member in group {
+    every others: Group {
+      if away.has(member)
+          and not others.has(member)
+          and (every name in others { group.has(name) or not away.has(name) }) {
+        not meets_all(case, rules, signed, others, today)
+      }
+    }
+  }
 }
 
 pub spec fn includes_one_of(people: [Name], groups: [Group]) -> Bool {
@@ -456,49 +591,54 @@ spec fn is_needed(search: Search, group: [Name], member: Name) -> Bool {
   not suffices(search, all_but(group, member))
 }
 
+// Anyone in `more` who's away is in `group` too.
+spec fn adds_nobody_away(search: Search, group: [Name], more: [Name]) -> Bool {
+  every name in more { group.has(name) or not search.away.has(name) }
+}
+
+spec fn is_irreplaceable(search: Search, group: [Name], member: Name) -> Bool {
+  opaque
+  every others: Group {
+    if not others.has(member) and adds_nobody_away(search, group, others) {
+      not suffices(search, others)
+    }
+  }
+}
+
+spec fn needs_its_absentees(search: Search, group: [Name]) -> Bool {
+  opaque
+  every member in group {
+    if search.away.has(member) { is_irreplaceable(search, group, member) }
+  }
+}
+
 spec fn is_minimal(search: Search, group: [Name]) -> Bool {
   opaque
   suffices(search, group)
-    and has_none_of(group, search.left_out)
+    and needs_its_absentees(search, group)
     and every member in group { is_needed(search, group, member) }
 }
 
-spec fn is_everyone(case: Case, approvals: [Approval], today: Date, left_out: Set<Name>) -> Bool {
+spec fn is_everyone(case: Case, approvals: [Approval], today: Date) -> Bool {
   opaque
   every signature: Signature {
     is_given(signature, approvals)
-      == (signature.day == today
-        and case.staff.people.has(signature.signer)
-        and not left_out.has(signature.signer))
+      == (signature.day == today and case.staff.people.has(signature.signer))
   }
 }
 
-spec fn is_stocked(
-  case: Case,
-  signed: [Approval],
-  today: Date,
-  left_out: Set<Name>,
-  need: Need,
-) -> Bool {
+spec fn is_stocked(case: Case, signed: [Approval], today: Date, need: Need) -> Bool {
   need.pools.size == need.rule.any_of.size and every index, pool in need.pools {
-    pool.way == need.rule.any_of[index] and is_pool(case, need.rule, signed, today, left_out, pool)
+    pool.way == need.rule.any_of[index] and is_pool(case, need.rule, signed, today, pool)
   }
 }
 
-spec fn is_pool(
-  case: Case,
-  rule: Rule,
-  signed: [Approval],
-  today: Date,
-  left_out: Set<Name>,
-  pool: Pool,
-) -> Bool {
+spec fn is_pool(case: Case, rule: Rule, signed: [Approval], today: Date, pool: Pool) -> Bool {
   opaque
   every signature: Signature {
-    is_allowed = counts_toward(case, rule, pool.way, signature)
-    pool.given.has(signature) == (is_allowed and is_given(signature, signed))
-      and pool.possible.has(signature)
-        == (is_allowed and signature.day == today and not left_out.has(signature.signer))
+    counts = counts_toward(case, rule, pool.way, signature)
+    pool.given.has(signature) == (counts and is_given(signature, signed))
+      and pool.possible.has(signature) == (counts and signature.day == today)
       and (pool.helpers.has(signature.signer) or not pool.possible.has(signature))
   }
 }
@@ -515,22 +655,22 @@ spec fn is_drawn_from(pool: Pool, group: [Name], chosen: [Signature]) -> Bool {
   }
 }
 
-spec fn is_ruled_out(pool: Pool, excluded: [Name]) -> Bool {
+spec fn is_ruled_out(search: Search, pool: Pool, bounds: Bounds) -> Bool {
   opaque
   every group: Group {
-    if avoids(group, excluded) { not serves(pool, group) }
+    if is_allowed(search, group, bounds) { not serves(pool, group) }
   }
 }
 
 // None of `idle` could help with a pool that's still open.
-spec fn can_do_without(pools: [Pool], excluded: [Name], idle: [Name]) -> Bool {
+spec fn can_do_without(search: Search, pools: [Pool], bounds: Bounds, idle: [Name]) -> Bool {
   every pool in pools {
-    is_ruled_out(pool, excluded) or every name in idle { not pool.helpers.has(name) }
+    is_ruled_out(search, pool, bounds) or every name in idle { not pool.helpers.has(name) }
   }
 }
 
-spec fn avoids(group: [Name], excluded: [Name]) -> Bool {
-  every name in excluded { not group.has(name) }
+spec fn is_allowed(search: Search, group: [Name], bounds: Bounds) -> Bool {
+  every name in group { search.may_ask(name, bounds) }
 }
 
 // The pools that may be used to meet a need.
@@ -547,25 +687,20 @@ spec fn follows(search: Search, group: [Name], pins: Pins) -> Bool {
   }
 }
 
-// The group is one that a branch with these `excluded`, `kept` and `pins` has to lead to.
-spec fn is_sought(
-  search: Search,
-  group: [Name],
-  excluded: [Name],
-  kept: [Name],
-  pins: Pins,
-) -> Bool {
+spec fn is_in_bounds(search: Search, group: [Name], bounds: Bounds) -> Bool {
+  is_allowed(search, group, bounds)
+    and is_within(bounds.kept, group)
+    and follows(search, group, bounds.pins)
+}
+
+// The group is one that a branch with these bounds has to lead to.
+spec fn is_sought(search: Search, group: [Name], bounds: Bounds) -> Bool {
   opaque
-  is_minimal(search, group)
-    and avoids(group, excluded)
-    and is_within(kept, group)
-    and follows(search, group, pins)
+  is_minimal(search, group) and is_in_bounds(search, group, bounds)
 }
 
 spec fn lead_to(search: Search, branches: [Branch], group: [Name]) -> Bool {
-  any branch in branches {
-    is_sought(search, group, branch.excluded, branch.kept, branch.pins)
-  }
+  any branch in branches { is_sought(search, group, branch.bounds) }
 }
 
 spec fn is_reordered(before: Pool, after: Pool) -> Bool {

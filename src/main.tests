@@ -610,7 +610,8 @@ test "the report doesn't say that no group could sign when those who could are a
     with scenarios {
   today = `{"from": "2027-01-07", "until": "2027-01-07"}`
   company = with_away([("Dora", today), ("Sam", today)])
-  expect_result("goods", large_costs, suggesting(["Dora", "Fay + Sam", "Ivan + Sam"]), company)
+  expected = suggesting(["Dora (away)", "Fay + Sam (away)", "Ivan + Sam (away)"])
+  expect_result("goods", large_costs, expected, company)
 }
 
 test "a rule whose last category was removed is refused, and doesn't cover goods" with scenarios {

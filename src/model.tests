@@ -418,6 +418,8 @@ fn compare(world: World, limit: Int) -> List<List<Name>> {
       expect found.groups.size == min(limit, expected.size)
       expect found.has_more == (expected.size > limit)
       expect found.groups.map(group => (group.size, group)).is_sorted()
+      expect found.away
+        == Set.of(found.groups.flat_map(group => group.filter(name => world.is_away(name))))
     }
   }
 
@@ -493,19 +495,40 @@ test "so does a fixed run of amended contracts" {
 test "so does a fixed run with people away, who are sometimes left out and sometimes needed" {
   set_time_limit(120s)
 
-  var rng = random.new(3), shortened = 0, needed = 0, both = 0
+  var rng = random.new(3), shortened = 0, needed = 0
   for _ in 0..2000 {
     world = random_world_with_absences(edit rng)
     groups = compare(world, limit: 100)
     if groups.is_empty() { continue }
-    is_shortened = groups.size < world.minimal_groups().size
-    is_needed = groups.any(group => group.any(name => world.is_away(name)))
-    shortened += Int(is_shortened)
-    needed += Int(is_needed)
-    both += Int(is_shortened and is_needed)
+    if groups.size < world.minimal_groups().size { shortened += 1 }
+    if groups.any(group => group.any(name => world.is_away(name))) { needed += 1 }
   }
 
-  expect shortened > 100 and needed > 100 and both > 100
+  expect shortened > 100 and needed > 100
+}
+
+test "so does a fixed run with most people away, where some of them are needed and some aren't" {
+  set_time_limit(120s)
+
+  var rng = random.new(4), mixed = 0
+  for _ in 0..2000 {
+    var world = random_world(edit rng)
+    world.contract.approvals.truncate(1)
+    for edit rule in world.rules {
+      for _ in 0..rng.below(4) { rule.any_of.push(random_way(edit rng)) }
+    }
+
+    for edit entry in world.people {
+      if rng.below(3) > 0 { entry.1.away.push(period(1, 9)) }
+    }
+
+    groups = compare(world, limit: 100)
+    if groups.any(group => group.any(name => world.is_away(name))) {
+      mixed += Int(groups.size < world.minimal_groups().size)
+    }
+  }
+
+  expect mixed > 100
 }
 
 // The decision on the world, with just those of its periods away that are kept.

@@ -95,7 +95,12 @@ fn explain(reason: Reason) -> Text {
 fn describe_suggestions(suggestions: Suggestions) -> Text {
   if suggestions.groups.is_empty() { return "No group could complete the approval today.\n" }
 
-  var lines = suggestions.groups.map(group => group.join(" + "))
+  var lines = suggestions.groups.map(group => {
+    group
+      .map(name => if suggestions.away.has(name) { "{name} (away)" } else { "{name}" })
+      .join(" + ")
+  })
+
   if suggestions.has_more { lines.push("(and other groups)") }
   section("Any one of these groups could complete the approval by signing today:", lines)
 }

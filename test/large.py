@@ -61,19 +61,22 @@ def run(rules, signers, *options, amendments=(), signed_on="2027-01-06"):
 def expect_groups(rules, signers, count, size):
     """Checks how many groups there are, the first one's size, and that the last one completes.
 
-    Returns everyone who's in a group.
+    Checks too that just those who are away are marked, and returns the groups.
     """
     done = run(rules, signers, "--groups", str(count))
     assert done.returncode == 1, done.stderr
     *lines, last = done.stdout.split("signing today:\n")[1].splitlines()
-    groups = [line.strip().split(" + ") for line in lines]
+    groups = [line.strip().replace(" (away)", "").split(" + ") for line in lines]
+    for line, group in zip(lines, groups):
+        assert line.strip() == " + ".join(name + " (away)" * (name in AWAY) for name in group), line
     assert last == "  (and other groups)" and len(groups) == count, done.stdout
     assert len(groups[0]) == size, done.stdout
     assert run(rules, signers + groups[-1]).returncode == 0
-    return {name for group in groups for name in group}
+    return groups
 
 
 PEOPLE = {f"p{number}": person(number) for number in range(SIZE)}
+AWAY = set()
 
 expect_groups([[way(director=1), way(True, manager=2)], [way(counsel=1)]], [], count=100, size=1)
 expect_groups(
@@ -116,7 +119,8 @@ for name, record in PEOPLE.items():
     record["away"] = PAST + [{"from": "2027-01-06", "until": "2027-01-20"}] * (name in AWAY)
 
 rules = [[way(True, manager=4, engineer=2)], [way(director=2), way(manager=5)], [way(counsel=3)]]
-assert not expect_groups(rules, ["p10", "p11"], count=10, size=5) & AWAY
+assert all(map(AWAY.isdisjoint, expect_groups(rules, ["p10", "p11"], count=10, size=5)))
 
-# Only one director has a stand-in, so three can't be found without asking someone who's away.
-assert expect_groups([[way(director=3)]], [], count=10, size=3) & AWAY
+# The only stand-in for a director is away too. So three who are away are needed, and no more.
+for group in expect_groups([[way(director=3)], [way(manager=5)]], [], count=10, size=5):
+    assert len(AWAY.intersection(group)) == 3, group

@@ -59,6 +59,15 @@ fn main() {
   if signatures.decide(Company.new(records), unamended, today).verdict is :incomplete(suggestions) {
     Console.print(suggestions.groups.map(group => group.join(" and ")).join(", or "))
   }
+
+  // Someone who's away and is needed is, and the decision says that they're away.
+  records.people["Lee"].away.push(Period { from: today, until: today })
+  written = json.decode_strict<Records>(json.encode(records))
+  if signatures.decide(Company.new(written), unamended, today).verdict is :incomplete(suggestions) {
+    for group in suggestions.groups {
+      Console.print("{group.join(" and ")}: chase {group.filter(name => suggestions.away.has(name)).join(" and ")}")
+    }
+  }
 }
 END
 
@@ -70,4 +79,6 @@ the company lists no person called Zed
 Rae replaced 61500.00 on 2027-01-06
 Sam signed for 61500.00
 Fay and Lee, or Ivan and Lee
+Fay and Lee: chase Lee
+Ivan and Lee: chase Lee
 END

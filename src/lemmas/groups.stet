@@ -39,19 +39,12 @@ proof fn more_signers_suffice(search: Search, fewer: [Name], more: [Name]) {
   }
 }
 
-proof fn order_is_ignored(
-  case: Case,
-  signed: [Approval],
-  today: Date,
-  left_out: Set<Name>,
-  before: Need,
-  after: Need,
-) {
-  require is_stocked(case, signed, today, left_out, before),
+proof fn order_is_ignored(case: Case, signed: [Approval], today: Date, before: Need, after: Need) {
+  require is_stocked(case, signed, today, before),
     after.rule == before.rule,
     after.pools.size == before.pools.size
   require every index, pool in after.pools { is_reordered(before.pools[index], pool) }
-  claim is_stocked(case, signed, today, left_out, after)
+  claim is_stocked(case, signed, today, after)
 }
 
 proof fn needed_among_fewer(search: Search, fewer: [Name], more: [Name]) {
@@ -78,8 +71,7 @@ proof fn no_smaller_part_suffices(search: Search, part: [Name], group: [Name]) {
 }
 
 proof fn met_by_a_pool(search: Search, need: Need, group: [Name]) {
-  require is_stocked(search.case, search.signed, search.today, search.left_out, need)
-  require has_none_of(group, search.left_out)
+  require is_stocked(search.case, search.signed, search.today, need)
   claim is_met_with(search.case, need.rule, search.signed, group, search.today)
     == any pool in need.pools { serves(pool, group) }
 
@@ -95,14 +87,12 @@ proof fn met_by_a_pool(search: Search, need: Need, group: [Name]) {
 }
 
 proof fn no_pins_no_limit(search: Search, group: [Name], pins: Pins) {
-  require every need in search.needs {
-    is_stocked(search.case, search.signed, search.today, search.left_out, need)
-  }
+  require every need in search.needs { is_stocked(search.case, search.signed, search.today, need) }
 
   require pins.is_empty()
-  claim if is_minimal(search, group) { follows(search, group, pins) }
+  claim if suffices(search, group) { follows(search, group, pins) }
 
-  if is_minimal(search, group) {
+  if suffices(search, group) {
     prove every index in 0..search.needs.size {
       any pool in pools_for(search, index, pins) { serves(pool, group) }
     } by {
@@ -112,39 +102,27 @@ proof fn no_pins_no_limit(search: Search, group: [Name], pins: Pins) {
 }
 
 // A group that has an idle member would be enough without them.
-proof fn idle_member_no_group(
-  search: Search,
-  excluded: [Name],
-  kept: [Name],
-  pins: Pins,
-  idle: [Name],
-) {
-  require every need in search.needs {
-    is_stocked(search.case, search.signed, search.today, search.left_out, need)
-  }
+proof fn idle_member_no_group(search: Search, bounds: Bounds, idle: [Name]) {
+  require every need in search.needs { is_stocked(search.case, search.signed, search.today, need) }
 
-  require is_within(idle, kept),
+  require is_within(idle, bounds.kept),
     every index in 0..search.needs.size {
-      can_do_without(pools_for(search, index, pins), excluded, idle)
+      can_do_without(search, pools_for(search, index, bounds.pins), bounds, idle)
     }
 
   claim if idle.size > 0 {
-    every group: Group { not is_sought(search, group, excluded, kept, pins) }
+    every group: Group { not is_sought(search, group, bounds) }
   }
 
   if idle.first() is some(member) {
     prove every group: Group {
-      if follows(search, group, pins)
-          and avoids(group, excluded)
-          and has_none_of(group, search.left_out) {
-        not is_needed(search, group, member)
-      }
+      if is_in_bounds(search, group, bounds) { not is_needed(search, group, member) }
     } by {
       prove every index, need in search.needs {
         is_met_with(search.case, need.rule, search.signed, all_but(group, member), search.today)
       } by {
-        prove any pool in pools_for(search, index, pins) { serves(pool, group) }
-        prove every pool in pools_for(search, index, pins) {
+        prove any pool in pools_for(search, index, bounds.pins) { serves(pool, group) }
+        prove every pool in pools_for(search, index, bounds.pins) {
           if serves(pool, group) { serves(pool, all_but(group, member)) }
         } by {
           only_helpers_serve(pool, group, member)
@@ -164,13 +142,13 @@ proof fn only_helpers_serve(pool: Pool, group: [Name], member: Name) {
 
 proof fn minimal_groups_stand_for_all(search: Search) {
   claim every group: Group {
-    if suffices(search, group) and has_none_of(group, search.left_out) {
+    if suffices(search, group) and needs_its_absentees(search, group) {
       has_minimal_part(search, group)
     }
   }
 
   prove every group: Group {
-    if suffices(search, group) and has_none_of(group, search.left_out) {
+    if suffices(search, group) and needs_its_absentees(search, group) {
       has_minimal_part(search, group)
     }
   } by {
@@ -180,7 +158,7 @@ proof fn minimal_groups_stand_for_all(search: Search) {
 
 // Drops members who aren't needed, one at a time.
 proof fn trim(search: Search, group: Group) {
-  require suffices(search, group), has_none_of(group, search.left_out), group.size <= 1 << 48
+  require suffices(search, group), needs_its_absentees(search, group), group.size <= 1 << 48
   claim has_minimal_part(search, group)
   decreases group.size
 
