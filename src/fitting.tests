@@ -182,3 +182,59 @@ test "large quorums of any shape are filled in one go" {
     expect fit(way, candidates) is some(chosen) and fills_exactly(way, chosen)
   }
 }
+
+// Some signers share the work of some departments' officers, and fill as many places as the fewer
+// of the two. Every department also has a crowd, who suit only the crowd's own place.
+test "officers are counted exactly, and soon, whoever else is in their departments" {
+  var rng = random.new(each(0..60))
+  place_count = 2 + rng.below(2)
+  crowds_place = rng.below(place_count)
+  var candidates = List<Signature>(), departments: List<Name> = ["spare 0", "spare 1", "spare 2"]
+  var most = 0
+  for team in 0..6 + rng.below(6) {
+    covered: List<Name> = List.filled_by(1 + rng.below(5), n => "d{team}-{n}")
+    signer_count = 1 + rng.below(4)
+    departments.extend(covered)
+    most += min(signer_count, covered.size)
+    for n in 0..signer_count {
+      own_department = rng.below(covered.size)
+      signer: Name = match rng.below(3) {
+        0 => "deputy {team}-{n}"
+        1 => "member {n} of {departments[rng.below(departments.size)]}"
+        else => "officer {team}-{n}"
+      }
+
+      // Nobody is in two teams.
+      is_taken = candidates.any(other => other.signer == signer)
+      name: Name = if is_taken { "deputy {team}-{n}" } else { signer }
+      for place in 0..place_count {
+        if place == crowds_place { continue }
+        if name.starts_with("officer") {
+          candidates.push(signature(place, name, name, covered[own_department]))
+        }
+
+        for department in covered {
+          candidates.push(signature(place, name, "head of {department}", department))
+        }
+      }
+    }
+  }
+
+  for department in departments {
+    for n in 0..8 {
+      name: Name = "member {n} of {department}"
+      candidates.push(signature(crowds_place, name, name, department))
+    }
+  }
+
+  if rng.below(2) == 0 { rng.shuffle(edit candidates) }
+  var counts: List<Headcount> = List.filled(place_count, 1)
+  counts[crowds_place] += rng.below(3)
+  officers_place = (crowds_place + 1) % place_count
+  counts[officers_place] += most - (place_count - 1)
+  way = way_of(counts, true)
+  expect fit(way, candidates) is some(chosen) and fills_exactly(way, chosen)
+
+  counts[officers_place] += 1
+  expect fit(way_of(counts, true), candidates) is none
+}
