@@ -89,7 +89,6 @@ fn fill(
     chosen = picks.map(pick => candidates[pick])
     clashing = find_clash(chosen, separate_departments)
     if clashing is none and has_counts(needed, chosen) { return chosen }
-    if is_short_in_person(needed, candidates, separate_departments) { return none }
 
     // A clash is settled first. It may be a dead end, which would otherwise be met again for each
     // way of filling the other places.
@@ -122,21 +121,6 @@ fn promising(needed: [Int], candidates: [Signature], separate_departments: Bool)
       [try candidates.find_where(candidate => candidate.place == open)]
     }
   }
-}
-
-// The flow counts someone twice if they sign for one person while another signs for them. So this
-// asks it again, without the stand-ins for those who could fill the same place in person.
-fn is_short_in_person(needed: [Int], candidates: [Signature], separate_departments: Bool) -> Bool {
-  claim if result { not can_fill(needed, candidates, separate_departments) }
-
-  own = Set.of(candidates.filter(item => item.signer == item.holder).map(item => seat_of(item)))
-  fewer = candidates.filter(item => item.signer == item.holder or not own.has(seat_of(item)))
-  routing.outlook(needed, fewer, separate_departments) is :short(shortage)
-    and shortage.is_real(needed, candidates, separate_departments)
-}
-
-fn seat_of(signature: Signature) -> (Size, Text, Text) {
-  (signature.place, signature.holder, signature.department)
 }
 
 fn has_counts(needed: [Int], chosen: [Signature]) -> Bool {

@@ -1,9 +1,11 @@
 // Steers the search for a fit, which would otherwise try every combination before it gave up.
 //
-// It sends one unit of flow for each person who's needed, from a place, through a department if
-// those have to differ, and then through a holder to a signer. Each of those carries one unit at
-// most. Every fit is such a flow, so if too little gets through, there's no fit. The reverse isn't
-// quite true: a flow may use one person both as a signer and as someone else's holder.
+// It sends one unit of flow for each person who's needed, from a place through a holder, a signer
+// and, if those have to differ, a department. Each of those carries one unit at most. Every fit is
+// such a flow, so if too little gets through, there's no fit. The reverse isn't true. A flow may
+// use one person both as a signer and as someone else's holder. And a unit may start as one
+// candidate and end as another, as when a director's place leads to a department and on to its
+// manager.
 import graph { Network }
 import ./authority { Signature }
 import ./shortage { Bottleneck, Shortage }
@@ -12,20 +14,18 @@ import ./shortage { Bottleneck, Shortage }
 // places can't all be filled.
 pub type Outlook = promising(List<Size>) | short(Shortage)
 
-// The numbers of the edges that choose a candidate. The first two are one edge, unless departments
-// have to differ.
-data Route { from_place: Size, to_holder: Size, to_signer: Size }
+type Gate = department | holder | signer
 
-// A department or a holder is two nodes, with one edge between them that limits it to one unit.
-type Node =
-  | source
-  | sink
-  | place(Int)
-  | into_department(Str)
-  | out_of_department(Str)
-  | into_holder(Str)
-  | out_of_holder(Str)
-  | signer(Str)
+// The orders in which a unit can pass the gates. Each sees shortages that the others miss.
+const by_holder: List<Gate> = [:holder, :signer]
+const by_department: List<Gate> = [:department, :holder, :signer]
+const by_signer: List<Gate> = [:signer, :holder, :department]
+
+// A gate is two nodes, with one edge between them that limits it to one unit.
+type Node = source | sink | place(Int) | into(Gate, Str) | out_of(Gate, Str)
+
+// The numbers of the edges that lead a candidate to each of its gates.
+data Route { candidate: Size, edges: List<Size> }
 
 type Builder {
   nodes: Map<Node, Size> = Map(),
@@ -34,13 +34,90 @@ type Builder {
   costs: List<u32> = [],
 }
 
-// The flow goes the way of earlier candidates where it can.
+// Tries one flow after another, until one finds a fit or a shortage. Each goes the way of earlier
+// candidates where it can.
 pub fn outlook(needed: [Int], candidates: [Signature], separate_departments: Bool) -> Outlook {
   if needed.find_where(count => count > candidates.size) is some(place) {
     signers = Set.of(candidates.map(candidate => Bottleneck.person(candidate.signer)))
     return :short(Shortage { places: Set.of([Int(place)]), bottlenecks: signers })
   }
 
+  usual = if separate_departments { by_department } else { by_holder }
+  first = flow(needed, candidates, List.filled_by(candidates.size, index => index), usual)
+  if first.is_final(candidates, separate_departments) { return first }
+
+  fewer = in_person_where_possible(candidates)
+  orders = if separate_departments {
+    [by_signer, by_department, by_holder][..]
+  } else {
+    [usual][..]
+  }
+
+  for gates in orders {
+    next = flow(needed, candidates, fewer, gates)
+    if next.is_final(candidates, separate_departments) { return next }
+  }
+
+  if not separate_departments { return first }
+
+  // A place can't borrow the people of one that's left out.
+  for places in parts_of(needed, candidates) {
+    part = List.filled_by(needed.size, place => if places.has(place) { needed[place] } else { 0 })
+    next = flow(part, candidates, fewer.filter(index => places.has(candidates[index].place)), usual)
+    if next is :short(_) { return next }
+  }
+
+  first
+}
+
+// Returns the sets of open places that are likeliest to be short: each by itself, and then the two
+// with the fewest signers, the three with the fewest and so on, but never all of them.
+fn parts_of(needed: [Int], candidates: [Signature]) -> List<List<Int>> {
+  var signers = List.filled(needed.size, Set<Str>())
+  for candidate in candidates { signers[candidate.place].add(candidate.signer) }
+  open = List
+    .filled_by(needed.size, place => place)
+    .filter(place => needed[place] > 0)
+    .sorted_by(place => signers[place].size)
+  if open.size < 2 { return [] }
+
+  var parts: List<List<Int>> = open.map(place => [place])
+  for size in 2..open.size { parts.push(copy open[..size]) }
+  parts
+}
+
+// Whether it's a shortage, or has no picks that clash.
+fn Outlook.is_final(self, candidates: [Signature], separate_departments: Bool) -> Bool {
+  :promising(picks) = self else return true
+  var people = Set<Str>(), departments = Set<Str>()
+  for index in picks {
+    Signature { signer, holder, department, .. } = candidates[index]
+    if not people.add(signer) or (holder != signer and not people.add(holder)) { return false }
+    if separate_departments and not departments.add(department) { return false }
+  }
+
+  true
+}
+
+// Returns the indexes of the candidates, without the stand-ins for those who could fill the same
+// place in person. Then the flow doesn't count someone twice, as signing for one person while
+// another signs for them.
+fn in_person_where_possible(candidates: [Signature]) -> List<Size> {
+  own = Set.of(candidates.filter(item => item.signer == item.holder).map(item => seat_of(item)))
+  var indexes = List<Size>()
+  for index, item in candidates {
+    if item.signer == item.holder or not own.has(seat_of(item)) { indexes.push(index) }
+  }
+
+  indexes
+}
+
+fn seat_of(signature: Signature) -> (Size, Text, Text) {
+  (signature.place, signature.holder, signature.department)
+}
+
+// Only the candidates at these indexes are used.
+fn flow(needed: [Int], candidates: [Signature], indexes: [Size], gates: [Gate]) -> Outlook {
   var builder = Builder {}
   source = builder.node(:source)
   sink = builder.node(:sink)
@@ -49,29 +126,30 @@ pub fn outlook(needed: [Int], candidates: [Signature], separate_departments: Boo
   }
 
   var routes = List<Route>()
-  for index, candidate in candidates {
-    routes.push(builder.add_route(candidate, u32(index), separate_departments))
+  for index in indexes {
+    edges = builder.add_route(candidates[index], u32(index), gates)
+    routes.push(Route { candidate: index, edges })
   }
 
   network = Network.from_edges(builder.nodes.size, builder.edges.keys())
     else panic("every edge joins two of the builder's nodes")
-  flow = network.min_cost_flow(source, sink, builder.capacities, builder.costs, needed.sum())
-  if flow.total < needed.sum() { return :short(builder.shortage(flow.is_source_side)) }
-  :promising(pick(routes, flow.edge_flows))
+  sent = network.min_cost_flow(source, sink, builder.capacities, builder.costs, needed.sum())
+  if sent.total < needed.sum() { return :short(builder.shortage(sent.is_source_side)) }
+  :promising(pick(routes, sent.edge_flows))
 }
 
-// Returns a route for each unit of flow. A unit may start on one route and end on another, and then
+// Returns a candidate for each unit of flow. If a unit starts on one route and ends on another,
 // this takes the earliest that starts as it does.
 fn pick(routes: [Route], edge_flows: [u32]) -> List<Size> {
   var picks = Map<Size, Size>()
-  for index, route in routes {
-    if [route.from_place, route.to_holder, route.to_signer].all(edge => edge_flows[edge] > 0) {
-      _ = picks.get_or_insert(route.from_place, index)
+  for route in routes {
+    if route.edges.all(edge => edge_flows[edge] > 0) {
+      _ = picks.get_or_insert(route.edges[0], route.candidate)
     }
   }
 
-  for index, route in routes {
-    if edge_flows[route.from_place] > 0 { _ = picks.get_or_insert(route.from_place, index) }
+  for route in routes {
+    if edge_flows[route.edges[0]] > 0 { _ = picks.get_or_insert(route.edges[0], route.candidate) }
   }
 
   picks.values()
@@ -95,35 +173,33 @@ fn Builder.shortage(self, is_source_side: [Bool]) -> Shortage {
 fn Node.bottleneck(self) -> Bottleneck? {
   match self {
     :source | :sink | :place(_) => none
-    :into_department(name) | :out_of_department(name) => :department(name)
-    :into_holder(name) | :out_of_holder(name) | :signer(name) => :person(name)
+    :into(gate, name) | :out_of(gate, name) => if gate is :department {
+      :department(name)
+    } else {
+      :person(name)
+    }
   }
 }
 
-// Adds the edges from a candidate's place to the sink.
-fn Builder.add_route(
-  edit self,
-  candidate: Signature,
-  cost: u32,
-  separate_departments: Bool,
-) -> Route {
+// Adds the edges from a candidate's place to the sink, and returns those that lead to a gate.
+fn Builder.add_route(edit self, candidate: Signature, cost: u32, gates: [Gate]) -> List<Size> {
   from candidate
 
-  Signature { place, signer, holder, department, .. } = candidate
-  _ = @edge(:into_holder(holder), :out_of_holder(holder))
-  to_signer = @edge(:out_of_holder(holder), :signer(signer), cost)
-  _ = @edge(:signer(signer), :sink)
-  if not separate_departments {
-    to_holder = @edge(:place(place), :into_holder(holder), cost)
-    return Route { from_place: to_holder, to_holder, to_signer }
+  var edges = List<Size>(), last = Node.place(candidate.place)
+  for gate in gates {
+    name: Str = match gate {
+      :department => candidate.department
+      :holder => candidate.holder
+      :signer => candidate.signer
+    }
+
+    edges.push(@edge(last, :into(gate, name), cost))
+    last = :out_of(gate, name)
+    _ = @edge(:into(gate, name), last)
   }
 
-  _ = @edge(:into_department(department), :out_of_department(department))
-  Route {
-    from_place: @edge(:place(place), :into_department(department), cost),
-    to_holder: @edge(:out_of_department(department), :into_holder(holder), cost),
-    to_signer,
-  }
+  _ = @edge(last, :sink)
+  edges
 }
 
 // Returns the edge's number, and adds the edge if it's new.
