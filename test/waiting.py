@@ -2,6 +2,7 @@
 """Runs the built program on tables that once took minutes. Each now takes a second or so."""
 import json
 import os
+import random
 import subprocess
 import time
 
@@ -90,3 +91,33 @@ for departments, on_duty in [(40, 5), (36, 18)]:
     signers = [name for name in people if name not in others]
     found = suggested(f"{on_duty} directors have signed", people, rules, signers, len(others))
     assert found == ({frozenset([name]) for name in others}, False), found
+
+
+def vote(size):
+    """Each member has named another as their stand-in."""
+    people = {f"m{number}": person("HQ", "member") for number in range(size)}
+    draw = random.Random(1)
+    for name in people:
+        proxy = draw.choice([other for other in people if other != name])
+        people[proxy]["stands_in_for"].append({"person": name, **JANUARY})
+    return people
+
+
+# Proxies add no votes, so any members who haven't signed will do.
+for size, short in [(500, 1), (300, 10), (1000, 1), (100, 51), (200, 101)]:
+    people, majority = vote(size), size // 2 + 1
+    signers = list(people)[: majority - short]
+    title = f"a vote of {size} that's {short} short"
+    groups, has_more = suggested(title, people, [[way(member=majority)]], signers)
+    assert len(groups) == 10 and has_more
+    assert all(len(group) == short and group.isdisjoint(signers) for group in groups), groups
+
+# Three in four are away, so all who are in have to sign, and just enough of the others.
+people = vote(200)
+for name in list(people)[:150]:
+    people[name]["away"].append(JANUARY)
+
+groups, has_more = suggested("a vote with most away", people, [[way(member=101)]])
+assert len(groups) == 10 and has_more
+for group in groups:
+    assert len(group) == 101 and group.issuperset(list(people)[150:]), group
