@@ -393,3 +393,36 @@ test "a large approval that's one short is decided when everyone acts up a level
   groups = suggested(company_of(people, [rule("both", [both])]), contract, 2).groups
   expect groups.size == 10 and groups.all(group => group is [name] and name.starts_with("director"))
 }
+
+// Returns the number of a member who holds a proxy for this one.
+fn proxy_for(edit rng: Rng, member: Int, size: Int, pattern: Int) -> Int {
+  step = match pattern {
+    0 => 1
+    1 => size - 1
+    2 => 1 + (2 * size - 1 - member + rng.below(3)) % (size - 1)  // A few members hold them all.
+    else => 1 + rng.below(size - 1)
+  }
+
+  (member + step) % size
+}
+
+test "proxies among a vote's members neither change nor delay the number who have to sign" {
+  (pattern, short) = (each(0..4), each(1, 8, 61))
+  var rng = random.new(1)
+  names: List<Name> = List.filled_by(120, n => "member {n}")
+  var members = names.map(name => person(name, [post("sales", ["member"])]))
+  for member, name in names {
+    for _ in 0..1 + rng.below(2) {
+      members[proxy_for(edit rng, member, names.size, pattern)].1.stands_in_for.push(stand_in(name))
+    }
+  }
+
+  var signers = copy names
+  rng.shuffle(edit signers)
+  signers.truncate(61 - short)
+  majority = Way { all_of: [Place { role: "member", count: 61 }] }
+  contract = purchase(1, signers.map(name => (name[..], 1)))
+  groups = suggested(company_of(members, [rule("vote", [majority])]), contract, 2).groups
+  expect groups.size == 10
+  expect groups.all(group => group.size == short and not group.any(name => signers.has(name)))
+}
