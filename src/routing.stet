@@ -37,16 +37,23 @@ type Builder {
 // Tries one flow after another, until one finds a fit or a shortage. Each goes the way of earlier
 // candidates where it can.
 pub fn outlook(needed: [Int], candidates: [Signature], separate_departments: Bool) -> Outlook {
-  if needed.find_where(count => count > candidates.size) is some(place) {
-    signers = Set.of(candidates.map(candidate => Bottleneck.person(candidate.signer)))
-    return :short(Shortage { places: Set.of([Int(place)]), bottlenecks: signers })
+  var signers = List.filled(needed.size, Set<Str>())
+  for candidate in candidates { signers[candidate.place].add(candidate.signer) }
+  for place, count in needed {
+    if count <= signers[place].size { continue }
+    bottlenecks = Set.of(signers[place].map(signer => Bottleneck.person(signer)))
+    return :short(Shortage { places: Set.of([place]), bottlenecks })
   }
 
+  // At first a stand-in only gives way to an earlier candidate, since those are favored.
+  substitutes = substitutes_in_person(candidates, separate_departments)
+  indexes: List<Size> = List.filled_by(candidates.size, index => index)
+  favored = indexes.filter(index => substitutes[index] is not some(other) or other > index)
   usual = if separate_departments { by_department } else { by_holder }
-  first = flow(needed, candidates, List.filled_by(candidates.size, index => index), usual)
+  first = flow(needed, candidates, favored, usual)
   if first.is_final(candidates, separate_departments) { return first }
 
-  fewer = in_person_where_possible(candidates)
+  fewer = indexes.filter(index => substitutes[index] is none)
   orders = if separate_departments {
     [by_signer, by_department, by_holder][..]
   } else {
@@ -61,7 +68,7 @@ pub fn outlook(needed: [Int], candidates: [Signature], separate_departments: Boo
   if not separate_departments { return first }
 
   // A place can't borrow the people of one that's left out.
-  for places in parts_of(needed, candidates) {
+  for places in parts_of(needed, signers.map(names => names.size)) {
     part = List.filled_by(needed.size, place => if places.has(place) { needed[place] } else { 0 })
     next = flow(part, candidates, fewer.filter(index => places.has(candidates[index].place)), usual)
     if next is :short(_) { return next }
@@ -72,13 +79,11 @@ pub fn outlook(needed: [Int], candidates: [Signature], separate_departments: Boo
 
 // Returns the sets of open places that are likeliest to be short: each by itself, and then the two
 // with the fewest signers, the three with the fewest and so on, but never all of them.
-fn parts_of(needed: [Int], candidates: [Signature]) -> List<List<Int>> {
-  var signers = List.filled(needed.size, Set<Str>())
-  for candidate in candidates { signers[candidate.place].add(candidate.signer) }
+fn parts_of(needed: [Int], signer_counts: [Size]) -> List<List<Int>> {
   open = List
     .filled_by(needed.size, place => place)
     .filter(place => needed[place] > 0)
-    .sorted_by(place => signers[place].size)
+    .sorted_by(place => signer_counts[place])
   if open.size < 2 { return [] }
 
   var parts: List<List<Int>> = open.map(place => [place])
@@ -99,21 +104,26 @@ fn Outlook.is_final(self, candidates: [Signature], separate_departments: Bool) -
   true
 }
 
-// Returns the indexes of the candidates, without the stand-ins for those who could fill the same
-// place in person. Then the flow doesn't count someone twice, as signing for one person while
-// another signs for them.
-fn in_person_where_possible(candidates: [Signature]) -> List<Size> {
-  own = Set.of(candidates.filter(item => item.signer == item.holder).map(item => seat_of(item)))
-  var indexes = List<Size>()
+// A stand-in's signature takes up two people, and is needless if either could fill the same place
+// in person. For each that is, this returns the index of the first candidate that would do instead.
+// Without them, a flow seldom uses someone both as a signer and as someone else's holder.
+fn substitutes_in_person(candidates: [Signature], separate_departments: Bool) -> List<Size?> {
+  var own = Map<(Size, Str, Str?), Size>()
   for index, item in candidates {
-    if item.signer == item.holder or not own.has(seat_of(item)) { indexes.push(index) }
+    if item.signer != item.holder { continue }
+    _ = own.get_or_insert(seat_of(item, item.signer, separate_departments), index)
   }
 
-  indexes
+  candidates.map(item => {
+    if item.signer == item.holder { return none }
+    people: [Str; 2] = [item.signer, item.holder]
+    people.filter_map(name => own.get(seat_of(item, name, separate_departments))).min()
+  })
 }
 
-fn seat_of(signature: Signature) -> (Size, Text, Text) {
-  (signature.place, signature.holder, signature.department)
+// What someone would take up by filling a signature's place in person.
+fn seat_of(signature: Signature, person: Str, separate_departments: Bool) -> (Size, Str, Str?) {
+  (signature.place, person, if separate_departments { signature.department } else { none })
 }
 
 // Only the candidates at these indexes are used.
