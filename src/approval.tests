@@ -329,6 +329,15 @@ test "a stand-in who has a stand-in doesn't stall the search among other departm
   expect groups.size == 10 and groups.all(group => group.size == 8 and group.has("lee"))
 }
 
+test "the groups for a large quorum are all listed, or else the list says that it's cut short" {
+  members = List.filled_by(24, n => person("member {n}", [post("sales", ["member"])]))
+  all_but_one = Way { all_of: [Place { role: "member", count: 23 }] }
+  limit = each(23, 24, 25)
+  found = suggested(company_of(members, [rule("vote", [all_but_one])]), purchase(1), 2, limit)
+  expect found.groups.size == min(limit, 24) and found.has_more == (limit < 24)
+  expect found.groups.all(group => group.size == 23)
+}
+
 test "a majority of 3,000 members is counted without a long wait" {
   members = List.filled_by(3000, n => person("member {n}", [post("sales", ["member"])]))
   majority = Way { all_of: [Place { role: "member", count: 1501 }] }

@@ -46,6 +46,10 @@ type Pins = Map<Int, Size>
 // The most joint ways of one rule that are searched together. It only affects speed.
 const max_mixed_ways = 3
 
+// Splitting a group's branch at once may turn up a smaller group, but takes a proposal for each
+// member. So that of a group above this size waits its turn, and the list may fill without it.
+const max_eager_size = 20
+
 // Narrows the search to the groups that have all of `kept` and none of `excluded`, and that fill
 // the pinned pools.
 data Bounds {
@@ -152,11 +156,13 @@ pub fn suggest(
       }
     }
 
-    branch = branches.remove(index)
-    if found.size == limit and not found.has(branch.group) {
+    is_new = not found.has(branches[index].group)
+    if is_new and found.size == limit {
       has_more = true
     } else {
-      found.add(branch.group)
+      found.add(branches[index].group)
+      if is_new and branches[index].group.size > max_eager_size { continue }
+      branch = branches.remove(index)
       branches.append(search.split(branch))
     }
   }
