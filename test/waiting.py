@@ -121,3 +121,19 @@ groups, has_more = suggested("a vote with most away", people, [[way(member=101)]
 assert len(groups) == 10 and has_more
 for group in groups:
     assert len(group) == 101 and group.issuperset(list(people)[150:]), group
+
+# Each pair of committees is a group, since any member is a manager too.
+for size, others, is_away in [(12, 0, False), (7, 5000, False), (12, 0, True)]:
+    people = {f"m{number}": person("HQ", "manager") for number in range(others)}
+    people.update({f"{c}{n}": person("HQ", c, "manager") for c in "ABCXYZ" for n in range(size)})
+    for record in people.values():
+        record["away"] += [JANUARY] * is_away
+
+    rules = [[way(manager=1)]] + [[way(**{c: size}) for c in each] for each in ["ABC", "XYZ"]]
+    title = f"committees of {size}{' who are away' * is_away}, and {others} other managers"
+    pairs = {
+        frozenset(f"{c}{n}" + " (away)" * is_away for c in [first, second] for n in range(size))
+        for first in "ABC"
+        for second in "XYZ"
+    }
+    assert suggested(title, people, rules) == (pairs, False)
