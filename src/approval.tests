@@ -435,3 +435,38 @@ test "proxies among a vote's members neither change nor delay the number who hav
   expect groups.size == 10
   expect groups.all(group => group.size == short and not group.any(name => signers.has(name)))
 }
+
+// Each rule wants one of its own two or three teams, and the others want managers that any such
+// choice has. Some teams are away, and some have no managers.
+test "the choices of one team for each rule are listed soon, whatever else they meet anyway" {
+  var rng = random.new(each(0..20))
+  var people = List<(Name, staff.Person)>(), rules = List<Rule>(), choices: List<Group> = [[]]
+  var away = List<Name>()
+  for number in 0..2 + rng.below(2) {
+    teams = List.filled_by(2 + rng.below(2), n => team_of(3 * number + n, 6 + rng.below(3)))
+    all_away = rng.below(3) == 0
+    for team in teams {
+      has_managers = number == 0 or rng.below(4) > 0
+      for name in team {
+        roles: List<Name> = if has_managers { [name, "manager"] } else { [name] }
+        people.push(person(name, [post("sales", roles)]))
+        if all_away { away.push(name) }
+      }
+    }
+
+    rules.push(rule("teams {number}", teams.map(team => whole_team(team))))
+    choices = choices.flat_map(choice => teams.map(team => (choice + team).sorted()))
+  }
+
+  for number in 0..1 + rng.below(2) {
+    managers = Way { all_of: [Place { role: "manager", count: 1 + rng.below(6) }] }
+    rules.insert(rng.below(rules.size + 1), rule("managers {number}", [one("director"), managers]))
+  }
+
+  for edit entry in people {
+    if away.has(entry.0) { entry.1.away.push(period(1, 31)) }
+  }
+
+  found = suggested(company_of(people, rules), purchase(1), 2, choices.size)
+  expect found.groups == choices.sorted_by(group => (group.size, group)) and not found.has_more
+}
