@@ -26,6 +26,7 @@ data Pool {
   given: List<Signature>,
   possible: List<Signature>,  // if everyone signed today
   helpers: Set<Name>,         // the signers of those
+  core: List<Name>,           // the helpers without whom its places can't be filled
 }
 
 data Need { rule: Rule, pools: List<Pool> }
@@ -42,6 +43,9 @@ type Search {
 
 // For the indexes of some needs, the index of the one pool that's to meet each.
 type Pins = Map<Int, Size>
+
+// For each need, the indexes of the pools that could still be filled within some bounds.
+type OpenPools = List<List<Size>>
 
 // The most joint ways of one rule that are searched together. It only affects speed.
 const max_mixed_ways = 3
@@ -255,7 +259,31 @@ fn Pool.new(case: Case, rule: Rule, way: Way, signed: [Approval], everyone: [App
 
   possible = case.standing_signatures(rule, way, everyone)
   helpers = Set.of(possible.map(signature => signature.signer))
-  Pool { way, given: case.standing_signatures(rule, way, signed), possible, helpers }
+  given = case.standing_signatures(rule, way, signed)
+  Pool { way, given, possible, helpers, core: core_of(way, given, possible) }
+}
+
+// Each fit clears the suspects who aren't in it, so it's steered away from those who are left.
+fn core_of(way: Way, given: [Signature], possible: [Signature]) -> List<Name> {
+  claim every name in result { is_vital(way, given, possible, name) }
+
+  first = fitting.fit(way, given + possible) else return []
+  var suspects = first.filter(signature => not given.has(signature)).map(each => each.signer)
+  var core = List<Name>()
+  while suspects.pop() is some(suspect) {
+    invariant every name in core { is_vital(way, given, possible, name) }
+
+    others = possible.filter(signature => signature.signer != suspect)
+    candidates = given
+      + others.filter(signature => not suspects.has(signature.signer))
+      + others.filter(signature => suspects.has(signature.signer))
+    match fitting.fit(way, candidates) {
+      some(chosen) => suspects.retain(name => chosen.any(signature => signature.signer == name))
+      none => core.push(suspect)
+    }
+  }
+
+  core
 }
 
 fn Search.split(self, branch: Branch) -> List<Branch> {
@@ -293,16 +321,11 @@ fn Search.need_to_pin(self, pins: Pins) -> Size? {
   claim if result is some(index) { index < @needs.size }
 
   counts = List.filled_by(@needs.size, index => {
-    @needs[index].open_pools(pins.get(index)).count(pool => pool.way.is_joint())
+    if pins.has(index) { 0 } else { @needs[index].pools.count(pool => pool.way.is_joint()) }
   })
 
   most = try counts.find_max_by(count => count)
   if counts[most] > max_mixed_ways { most } else { none }
-}
-
-fn Need.open_pools(self, pin: Size?) -> [Pool] {
-  at = pin else return @pools
-  @pools[at..at + 1]
 }
 
 // The members who are away go first. A group that keeps them all can't need anyone else who's away,
@@ -370,45 +393,88 @@ fn Search.propose(self, bounds: Bounds) -> Group? {
 
   if not bounds.kept.all(name => @may_ask(name, bounds)) { return none }
 
-  var group = List<Name>(), idle = copy bounds.kept
-  for done, need in @needs {
-    invariant every met in @needs[..done] { is_met_with(@case, met.rule, @signed, group, @today) }
+  var group = List<Name>(), open: OpenPools = []
+  for index, need in @needs {
+    invariant every met in @needs[..index] { is_met_with(@case, met.rule, @signed, group, @today) }
+    invariant open.size == index
+      and every done, indexes in open { lists_open_pools(self, bounds, done, indexes) }
 
-    // No need so far has a use for anyone who's still idle.
-    invariant every index in 0..done {
-      can_do_without(self, pools_for(self, index, bounds.pins), bounds, idle)
-    }
-
-    spec was_idle = idle
-    var choices = List<List<Name>>()
-    pools = need.open_pools(bounds.pins.get(done))
-    for tried, pool in pools {
-      invariant is_within(idle, was_idle) and can_do_without(self, pools[..tried], bounds, idle)
-      invariant if choices.is_empty() {
-        every earlier in pools[..tried] { is_ruled_out(self, earlier, bounds) }
+    var choices = List<List<Name>>(), indexes = List<Size>()
+    for at, pool in need.pools {
+      invariant choices.size == indexes.size and every each in indexes { each < at }
+      invariant every earlier in 0..at {
+        indexes.has(earlier) or is_closed(self, bounds, index, earlier)
       }
 
       invariant every people in choices {
         is_met_with(@case, need.rule, @signed, group + people, @today)
       }
 
+      if bounds.pins.get(index) is some(pin) and pin != at { continue }
       choices.push(@newcomers(need.rule, pool, group, bounds) else continue)
-      idle.retain(name => not pool.helpers.has(name))
+      indexes.push(at)
     }
 
     best = try choices.min_by(people => @cost_of(people))
-    prove every met in @needs[..done] {
+    prove every met in @needs[..index] {
       is_met_with(@case, met.rule, @signed, group + best, @today)
     } by {
       more_signers_meet_it(@case, met.rule, @signed, group, group + best, @today)
     }
 
     group.extend(best)
+    open.push(indexes)
   }
 
-  proof idle_member_no_group(self, bounds, idle)
-  if not idle.is_empty() { return none }
+  for member in bounds.kept {
+    if @has_lost_a_use(member, open) and @is_spare(member, bounds, open) { return none }
+  }
+
   @trimmed(@with_absentees_replaced(group))
+}
+
+// Whether the member could have helped with a pool that's no longer open. It only affects speed.
+fn Search.has_lost_a_use(self, member: Name, open: OpenPools) -> Bool {
+  for index, need in @needs {
+    for at, pool in need.pools {
+      if pool.helpers.has(member) and not open[index].has(at) { return true }
+    }
+  }
+
+  false
+}
+
+// Whether each need either has no use for this member, who's kept, or is sure to be met without
+// them. Otherwise the search would try every mix of members from teams that are ruled out.
+fn Search.is_spare(self, member: Name, bounds: Bounds, open: OpenPools) -> Bool {
+  proved require bounds.kept.has(member) and are_open(self, bounds, open)
+  claim if result {
+    every other: Group { not is_sought(self, other, bounds) }
+  }
+
+  for index, need in @needs {
+    has_use = open[index].any(at => need.pools[at].helpers.has(member))
+    if has_use and not @is_met_anyway(need, member, bounds, open) { return false }
+  }
+
+  true
+}
+
+// Whether there's a need such that, whichever of its open pools is used, that pool's core and those
+// who are kept would meet `need` without the member.
+fn Search.is_met_anyway(self, need: Need, member: Name, bounds: Bounds, open: OpenPools) -> Bool {
+  proved require are_open(self, bounds, open)
+
+  kept = bounds.kept.filter(name => name != member)
+  for index, other in @needs {
+    if open[index].all(at => {
+      @meets(need, other.pools[at].core.filter(name => name != member) + kept)
+    }) {
+      return true
+    }
+  }
+
+  false
 }
 
 // Fewer people are better, and then those who could help with more of the needs.
@@ -649,6 +715,15 @@ spec fn is_pool(case: Case, rule: Rule, signed: [Approval], today: Date, pool: P
   }
 }
 
+spec fn is_vital(way: Way, given: [Signature], possible: [Signature], name: Name) -> Bool {
+  opaque
+  every chosen: List<Signature> {
+    not (is_fit(way, chosen) and every signature in chosen {
+      given.has(signature) or (possible.has(signature) and signature.signer != name)
+    })
+  }
+}
+
 // The pool's places could be filled once the group had signed.
 spec fn serves(pool: Pool, group: [Name]) -> Bool {
   opaque
@@ -668,28 +743,35 @@ spec fn is_ruled_out(search: Search, pool: Pool, bounds: Bounds) -> Bool {
   }
 }
 
-// None of `idle` could help with a pool that's still open.
-spec fn can_do_without(search: Search, pools: [Pool], bounds: Bounds, idle: [Name]) -> Bool {
-  every pool in pools {
-    is_ruled_out(search, pool, bounds) or every name in idle { not pool.helpers.has(name) }
-  }
+spec fn is_closed(search: Search, bounds: Bounds, index: Int, at: Int) -> Bool {
+  need = search.needs.get(index) else return true
+  pool = need.pools.get(at) else return true
+  not permits(bounds.pins, index, at) or is_ruled_out(search, pool, bounds)
+}
+
+spec fn lists_open_pools(search: Search, bounds: Bounds, index: Int, indexes: [Size]) -> Bool {
+  need = search.needs.get(index) else return false
+  (every at in indexes { at < need.pools.size })
+    and every at in 0..need.pools.size { indexes.has(at) or is_closed(search, bounds, index, at) }
+}
+
+spec fn are_open(search: Search, bounds: Bounds, open: OpenPools) -> Bool {
+  open.size == search.needs.size
+    and every index, indexes in open { lists_open_pools(search, bounds, index, indexes) }
 }
 
 spec fn is_allowed(search: Search, group: [Name], bounds: Bounds) -> Bool {
   every name in group { search.may_ask(name, bounds) }
 }
 
-// The pools that may be used to meet a need.
-spec fn pools_for(search: Search, index: Int, pins: Pins) -> [Pool] {
-  need = search.needs.get(index) else return []
-  at = pins.get(index) else return need.pools
-  if at < need.pools.size { need.pools[at..at + 1] } else { [] }
+spec fn permits(pins: Pins, index: Int, at: Int) -> Bool {
+  pins.get(index) is not some(pin) or pin == at
 }
 
 spec fn follows(search: Search, group: [Name], pins: Pins) -> Bool {
   opaque
-  every index in 0..search.needs.size {
-    any pool in pools_for(search, index, pins) { serves(pool, group) }
+  every index, need in search.needs {
+    any at, pool in need.pools { permits(pins, index, at) and serves(pool, group) }
   }
 }
 

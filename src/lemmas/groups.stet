@@ -93,44 +93,10 @@ proof fn no_pins_no_limit(search: Search, group: [Name], pins: Pins) {
   claim if suffices(search, group) { follows(search, group, pins) }
 
   if suffices(search, group) {
-    prove every index in 0..search.needs.size {
-      any pool in pools_for(search, index, pins) { serves(pool, group) }
+    prove every need in search.needs {
+      any pool in need.pools { serves(pool, group) }
     } by {
-      met_by_a_pool(search, search.needs[index], group)
-    }
-  }
-}
-
-// A group that has an idle member would be enough without them.
-proof fn idle_member_no_group(search: Search, bounds: Bounds, idle: [Name]) {
-  require every need in search.needs { is_stocked(search.case, search.signed, search.today, need) }
-
-  require is_within(idle, bounds.kept),
-    every index in 0..search.needs.size {
-      can_do_without(search, pools_for(search, index, bounds.pins), bounds, idle)
-    }
-
-  claim if idle.size > 0 {
-    every group: Group { not is_sought(search, group, bounds) }
-  }
-
-  if idle.first() is some(member) {
-    prove every group: Group {
-      if is_in_bounds(search, group, bounds) { not is_needed(search, group, member) }
-    } by {
-      prove every index, need in search.needs {
-        is_met_with(search.case, need.rule, search.signed, all_but(group, member), search.today)
-      } by {
-        prove any pool in pools_for(search, index, bounds.pins) { serves(pool, group) }
-        prove every pool in pools_for(search, index, bounds.pins) {
-          if serves(pool, group) { serves(pool, all_but(group, member)) }
-        } by {
-          only_helpers_serve(pool, group, member)
-        }
-
-        prove any pool in need.pools { serves(pool, all_but(group, member)) }
-        met_by_a_pool(search, need, all_but(group, member))
-      }
+      met_by_a_pool(search, need, group)
     }
   }
 }
