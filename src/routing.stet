@@ -21,17 +21,16 @@ const by_holder: List<Gate> = [:holder, :signer]
 const by_department: List<Gate> = [:department, :holder, :signer]
 const by_signer: List<Gate> = [:signer, :holder, :department]
 
-// A gate is two nodes, with one edge between them that limits it to one unit.
+// A gate is two nodes, with one edge between them that limits it to one unit. The last gate's
+// second node is the sink.
 type Node = source | sink | place(Int) | into(Gate, Str) | out_of(Gate, Str)
-
-// The numbers of the edges that lead a candidate to each of its gates.
-data Route { candidate: Size, edges: List<Size> }
 
 type Builder {
   nodes: Map<Node, Size> = Map(),
   edges: Map<(Int, Int), Size> = Map(),
   capacities: List<u32> = [],
   costs: List<u32> = [],
+  routes: List<Size> = [],  // for each candidate in turn, the edge that leads it to each gate
 }
 
 // Tries one flow after another, until one finds a fit or a shortage. Each goes the way of earlier
@@ -132,34 +131,31 @@ fn flow(needed: [Int], candidates: [Signature], indexes: [Size], gates: [Gate]) 
   source = builder.node(:source)
   sink = builder.node(:sink)
   for place, count in needed {
-    _ = builder.edge(:source, :place(place), capacity: u32(count))
+    _ = builder.edge(source, builder.node(:place(place)), capacity: u32(count))
   }
 
-  var routes = List<Route>()
   for index in indexes {
-    edges = builder.add_route(candidates[index], u32(index), gates)
-    routes.push(Route { candidate: index, edges })
+    builder.add_route(candidates[index], u32(index), gates, sink)
   }
 
   network = Network.from_edges(builder.nodes.size, builder.edges.keys())
     else panic("every edge joins two of the builder's nodes")
   sent = network.min_cost_flow(source, sink, builder.capacities, builder.costs, needed.sum())
   if sent.total < needed.sum() { return :short(builder.shortage(sent.is_source_side)) }
-  :promising(pick(routes, sent.edge_flows))
+  :promising(pick(indexes, builder.routes, gates.size, sent.edge_flows))
 }
 
 // Returns a candidate for each unit of flow. If a unit starts on one route and ends on another,
 // this takes the earliest that starts as it does.
-fn pick(routes: [Route], edge_flows: [u32]) -> List<Size> {
+fn pick(indexes: [Size], routes: [Size], gate_count: Size, edge_flows: [u32]) -> List<Size> {
   var picks = Map<Size, Size>()
-  for route in routes {
-    if route.edges.all(edge => edge_flows[edge] > 0) {
-      _ = picks.get_or_insert(route.edges[0], route.candidate)
+  for must_be_whole in [true, false] {
+    for at, index in indexes {
+      route = routes[at * gate_count..(at + 1) * gate_count]
+      if edge_flows[route[0]] == 0 { continue }
+      if must_be_whole and route.any(edge => edge_flows[edge] == 0) { continue }
+      _ = picks.get_or_insert(route[0], index)
     }
-  }
-
-  for route in routes {
-    if edge_flows[route.edges[0]] > 0 { _ = picks.get_or_insert(route.edges[0], route.candidate) }
   }
 
   picks.values()
@@ -191,32 +187,28 @@ fn Node.bottleneck(self) -> Bottleneck? {
   }
 }
 
-// Adds the edges from a candidate's place to the sink, and returns those that lead to a gate.
-fn Builder.add_route(edit self, candidate: Signature, cost: u32, gates: [Gate]) -> List<Size> {
+// Adds the edges from a candidate's place to the sink.
+fn Builder.add_route(edit self, candidate: Signature, cost: u32, gates: [Gate], sink: Size) {
   from candidate
 
-  var edges = List<Size>(), last = Node.place(candidate.place)
-  for gate in gates {
+  var last = @node(:place(candidate.place))
+  for at, gate in gates {
     name: Str = match gate {
       :department => candidate.department
       :holder => candidate.holder
       :signer => candidate.signer
     }
 
-    edges.push(@edge(last, :into(gate, name), cost))
-    last = :out_of(gate, name)
-    _ = @edge(:into(gate, name), last)
+    into = @node(:into(gate, name))
+    @routes.push(@edge(last, into, cost))
+    last = if at == gates.size - 1 { sink } else { @node(:out_of(gate, name)) }
+    _ = @edge(into, last)
   }
-
-  _ = @edge(last, :sink)
-  edges
 }
 
 // Returns the edge's number, and adds the edge if it's new.
-fn Builder.edge(edit self, start: Node, end: Node, cost: u32 = 0, capacity: u32 = 1) -> Size {
-  from start, end
-
-  ends = (@node(start), @node(end))
+fn Builder.edge(edit self, start: Size, end: Size, cost: u32 = 0, capacity: u32 = 1) -> Size {
+  ends = (start, end)
   if @edges.get(ends) is some(number) { return number }
   @edges[ends] = @costs.size
   @costs.push(cost)
