@@ -50,9 +50,12 @@ type OpenPools = List<List<Size>>
 // The most joint ways of one rule that are searched together. It only affects speed.
 const max_mixed_ways = 3
 
-// Splitting a group's branch at once may turn up a smaller group, but takes a proposal for each
-// member. So that of a group above this size waits its turn, and the list may fill without it.
-const max_eager_size = 20
+// Splitting a new group's branch at once may turn up a smaller group. One that costs more than this
+// waits its turn, and the list may fill without it.
+const max_eager_cost = 20
+
+// The most people who are tried for a pool's core. It only affects speed.
+const max_suspects = 25
 
 // Narrows the search to the groups that have all of `kept` and none of `excluded`, and that fill
 // the pinned pools.
@@ -165,7 +168,7 @@ pub fn suggest(
       has_more = true
     } else {
       found.add(branches[index].group)
-      if is_new and branches[index].group.size > max_eager_size { continue }
+      if is_new and search.cost_to_split(branches[index].group) > max_eager_cost { continue }
       branch = branches.remove(index)
       branches.append(search.split(branch))
     }
@@ -269,6 +272,8 @@ fn core_of(way: Way, given: [Signature], possible: [Signature]) -> List<Name> {
 
   first = fitting.fit(way, given + possible) else return []
   var suspects = first.filter(signature => not given.has(signature)).map(each => each.signer)
+  suspects.truncate(max_suspects)
+
   var core = List<Name>()
   while suspects.pop() is some(suspect) {
     invariant every name in core { is_vital(way, given, possible, name) }
@@ -284,6 +289,11 @@ fn core_of(way: Way, given: [Signature], possible: [Signature]) -> List<Name> {
   }
 
   core
+}
+
+// It takes a proposal for each member, and each proposal tries to replace each member who's away.
+fn Search.cost_to_split(self, group: Group) -> Int {
+  group.size * (1 + group.count(name => @away.has(name)))
 }
 
 fn Search.split(self, branch: Branch) -> List<Branch> {
@@ -465,16 +475,18 @@ fn Search.is_spare(self, member: Name, bounds: Bounds, open: OpenPools) -> Bool 
 fn Search.is_met_anyway(self, need: Need, member: Name, bounds: Bounds, open: OpenPools) -> Bool {
   proved require are_open(self, bounds, open)
 
-  kept = bounds.kept.filter(name => name != member)
   for index, other in @needs {
-    if open[index].all(at => {
-      @meets(need, other.pools[at].core.filter(name => name != member) + kept)
-    }) {
+    if open[index].all(at => @meets(need, others_with(other.pools[at], bounds, member))) {
       return true
     }
   }
 
   false
+}
+
+// Returns those besides the member who are in every group that's within bounds and fills the pool.
+fn others_with(pool: Pool, bounds: Bounds, member: Name) -> List<Name> {
+  (bounds.kept + pool.core).filter(name => name != member)
 }
 
 // Fewer people are better, and then those who could help with more of the needs.
