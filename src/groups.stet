@@ -255,7 +255,7 @@ fn Need.put_best_first(edit self, away: Set<Name>, usefulness: Map<Name, Int>) {
 }
 
 fn Pool.new(case: Case, rule: Rule, way: Way, signed: [Approval], everyone: [Approval]) -> Pool {
-  claim result.way == way
+  claim result.way == way and has_true_core(result)
   claim every today: Date {
     if is_everyone(case, everyone, today) { is_pool(case, rule, signed, today, result) }
   }
@@ -354,6 +354,8 @@ fn Search.leave_out_of(self, group: Group, bounds: Bounds) -> List<Branch> {
     if is_sought(self, other, bounds) and is_within(absentees, other) {
       is_sought(self, other, settled)
     }
+  } by {
+    no_other_absentee(self, group, other)
   }
 
   @leave_out_each(absentees, bounds) + @leave_out_each(group, settled)
@@ -463,10 +465,14 @@ fn Search.is_spare(self, member: Name, bounds: Bounds, open: OpenPools) -> Bool 
   }
 
   for index, need in @needs {
+    invariant every earlier in @needs[..index] { can_spare(self, earlier, member, bounds) }
+
     has_use = open[index].any(at => need.pools[at].helpers.has(member))
+    proof no_use_can_spare(self, member, bounds, index, open[index])
     if has_use and not @is_met_anyway(need, member, bounds, open) { return false }
   }
 
+  proof spare_member_no_group(self, member, bounds)
   true
 }
 
@@ -474,9 +480,11 @@ fn Search.is_spare(self, member: Name, bounds: Bounds, open: OpenPools) -> Bool 
 // who are kept would meet `need` without the member.
 fn Search.is_met_anyway(self, need: Need, member: Name, bounds: Bounds, open: OpenPools) -> Bool {
   proved require are_open(self, bounds, open)
+  claim if result { can_spare(self, need, member, bounds) }
 
   for index, other in @needs {
     if open[index].all(at => @meets(need, others_with(other.pools[at], bounds, member))) {
+      proof cores_can_spare(self, need, member, bounds, index, open[index])
       return true
     }
   }
@@ -528,13 +536,63 @@ fn Search.completed_by_those_in(self, start: Group) -> Group? {
 
   bounds = Bounds { invited: start }
   var group = copy start
-  for need in @needs {
+  for index, need in @needs {
+    invariant adds_nobody_away(self, start, group)
+    invariant every met in @needs[..index] { is_met_with(@case, met.rule, @signed, group, @today) }
+
     if @meets(need, group) { continue }
-    choices = need.pools.filter_map(pool => @newcomers(need.rule, pool, group, bounds))
-    group.extend(try choices.min_by(people => @cost_of(people)))
+    best = try @fewest_newcomers(need, group, bounds)
+    prove every met in @needs[..index] {
+      is_met_with(@case, met.rule, @signed, group + best, @today)
+    } by {
+      more_signers_meet_it(@case, met.rule, @signed, group, group + best, @today)
+    }
+
+    group.extend(best)
   }
 
   group
+}
+
+// Returns who would have to sign, besides `group`, to meet the need in its cheapest way.
+fn Search.fewest_newcomers(self, need: Need, group: [Name], bounds: Bounds) -> List<Name>? {
+  proved require is_stocked(@case, @signed, @today, need)
+  claim if result is some(people) { is_allowed(self, people, bounds) }
+  claim if result is some(people) {
+    is_met_with(@case, need.rule, @signed, group + people, @today)
+  }
+
+  claim if result is none {
+    every other: Group {
+      if is_allowed(self, other, bounds) {
+        not is_met_with(@case, need.rule, @signed, other, @today)
+      }
+    }
+  }
+
+  var choices = List<List<Name>>()
+  for at, pool in need.pools {
+    invariant if choices.is_empty() {
+      every earlier in need.pools[..at] { is_ruled_out(self, earlier, bounds) }
+    }
+
+    invariant every people in choices { is_allowed(self, people, bounds) }
+    invariant every people in choices {
+      is_met_with(@case, need.rule, @signed, group + people, @today)
+    }
+
+    choices.push(@newcomers(need.rule, pool, group, bounds) else continue)
+  }
+
+  prove every other: Group {
+    if choices.is_empty() and is_allowed(self, other, bounds) {
+      not is_met_with(@case, need.rule, @signed, other, @today)
+    }
+  } by {
+    met_by_a_pool(self, need, other)
+  }
+
+  choices.min_by(people => @cost_of(people))
 }
 
 // Someone who was added for a later need may have made an earlier member unnecessary.
@@ -550,11 +608,13 @@ fn Search.trimmed(self, take group: Group) -> Group {
     others = group[..index] + group[index + 1..]
     proof more_signers_suffice(self, all_but(group, group[index]), others)
     proof needed_among_fewer(self, others, group)
+    proof absentees_still_needed(self, others, group)
     if @is_enough(others) { group = others }
   }
 
   proof more_signers_suffice(self, group, group.sorted())
   proof needed_among_fewer(self, group.sorted(), group)
+  proof absentees_still_needed(self, group.sorted(), group)
   group.sorted()
 }
 
@@ -713,7 +773,9 @@ spec fn is_everyone(case: Case, approvals: [Approval], today: Date) -> Bool {
 
 spec fn is_stocked(case: Case, signed: [Approval], today: Date, need: Need) -> Bool {
   need.pools.size == need.rule.any_of.size and every index, pool in need.pools {
-    pool.way == need.rule.any_of[index] and is_pool(case, need.rule, signed, today, pool)
+    pool.way == need.rule.any_of[index]
+      and is_pool(case, need.rule, signed, today, pool)
+      and has_true_core(pool)
   }
 }
 
@@ -725,6 +787,11 @@ spec fn is_pool(case: Case, rule: Rule, signed: [Approval], today: Date, pool: P
       and pool.possible.has(signature) == (counts and signature.day == today)
       and (pool.helpers.has(signature.signer) or not pool.possible.has(signature))
   }
+}
+
+spec fn has_true_core(pool: Pool) -> Bool {
+  opaque
+  every name in pool.core { is_vital(pool.way, pool.given, pool.possible, name) }
 }
 
 spec fn is_vital(way: Way, given: [Signature], possible: [Signature], name: Name) -> Bool {
@@ -770,6 +837,16 @@ spec fn lists_open_pools(search: Search, bounds: Bounds, index: Int, indexes: [S
 spec fn are_open(search: Search, bounds: Bounds, open: OpenPools) -> Bool {
   open.size == search.needs.size
     and every index, indexes in open { lists_open_pools(search, bounds, index, indexes) }
+}
+
+// Every group within bounds would meet the need without the member.
+spec fn can_spare(search: Search, need: Need, member: Name, bounds: Bounds) -> Bool {
+  opaque
+  every group: Group {
+    if is_in_bounds(search, group, bounds) {
+      is_met_with(search.case, need.rule, search.signed, all_but(group, member), search.today)
+    }
+  }
 }
 
 spec fn is_allowed(search: Search, group: [Name], bounds: Bounds) -> Bool {

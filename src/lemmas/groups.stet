@@ -101,6 +101,108 @@ proof fn no_pins_no_limit(search: Search, group: [Name], pins: Pins) {
   }
 }
 
+proof fn absentees_still_needed(search: Search, fewer: [Name], more: [Name]) {
+  require is_within(fewer, more)
+  claim if needs_its_absentees(search, more) { needs_its_absentees(search, fewer) }
+}
+
+// A group that has all who are away in one that's enough can't need anyone else who's away.
+proof fn no_other_absentee(search: Search, group: Group, other: [Name]) {
+  claim if is_minimal(search, group)
+      and is_minimal(search, other)
+      and adds_nobody_away(search, other, group) {
+    adds_nobody_away(search, group, other)
+  }
+}
+
+proof fn serves_an_open_pool(
+  search: Search,
+  group: Group,
+  bounds: Bounds,
+  index: Size,
+  open: [Size],
+) {
+  require index < search.needs.size, lists_open_pools(search, bounds, index, open)
+  claim if is_in_bounds(search, group, bounds) {
+    any at in open { serves(search.needs[index].pools[at], group) }
+  }
+}
+
+proof fn no_use_can_spare(search: Search, member: Name, bounds: Bounds, index: Size, open: [Size]) {
+  require index < search.needs.size, lists_open_pools(search, bounds, index, open)
+  require is_stocked(search.case, search.signed, search.today, search.needs[index])
+  claim if not (any at in open { search.needs[index].pools[at].helpers.has(member) }) {
+    can_spare(search, search.needs[index], member, bounds)
+  }
+
+  need = search.needs[index]
+  if not (any at in open { need.pools[at].helpers.has(member) }) {
+    prove every group: Group {
+      if is_in_bounds(search, group, bounds) {
+        is_met_with(search.case, need.rule, search.signed, all_but(group, member), search.today)
+      }
+    } by {
+      serves_an_open_pool(search, group, bounds, index, open)
+      prove every at in open {
+        if serves(need.pools[at], group) { serves(need.pools[at], all_but(group, member)) }
+      } by {
+        only_helpers_serve(need.pools[at], group, member)
+      }
+
+      met_by_a_pool(search, need, all_but(group, member))
+    }
+  }
+}
+
+proof fn cores_can_spare(
+  search: Search,
+  need: Need,
+  member: Name,
+  bounds: Bounds,
+  index: Size,
+  open: [Size],
+) {
+  require index < search.needs.size, lists_open_pools(search, bounds, index, open)
+  require is_stocked(search.case, search.signed, search.today, search.needs[index])
+  require every at in open {
+    others = all_but(bounds.kept + search.needs[index].pools[at].core, member)
+    is_met_with(search.case, need.rule, search.signed, others, search.today)
+  }
+
+  claim can_spare(search, need, member, bounds)
+
+  pools = search.needs[index].pools
+  prove every group: Group {
+    if is_in_bounds(search, group, bounds) {
+      is_met_with(search.case, need.rule, search.signed, all_but(group, member), search.today)
+    }
+  } by {
+    serves_an_open_pool(search, group, bounds, index, open)
+    if open.first_where(at => serves(pools[at], group)) is some(at) {
+      core_is_within(pools[at], group)
+      others = all_but(bounds.kept + pools[at].core, member)
+      rest = all_but(group, member)
+      more_signers_meet_it(search.case, need.rule, search.signed, others, rest, search.today)
+    }
+  }
+}
+
+proof fn core_is_within(pool: Pool, group: [Name]) {
+  require has_true_core(pool), serves(pool, group)
+  claim is_within(pool.core, group)
+}
+
+// A group that keeps a spare member would be enough without them.
+proof fn spare_member_no_group(search: Search, member: Name, bounds: Bounds) {
+  require bounds.kept.has(member)
+  require every need in search.needs { can_spare(search, need, member, bounds) }
+  claim every group: Group { not is_sought(search, group, bounds) }
+
+  prove every group: Group {
+    if is_in_bounds(search, group, bounds) { not is_needed(search, group, member) }
+  }
+}
+
 proof fn only_helpers_serve(pool: Pool, group: [Name], member: Name) {
   require every signature in pool.possible { signature.signer != member }
   claim if serves(pool, group) { serves(pool, all_but(group, member)) }
@@ -129,6 +231,7 @@ proof fn trim(search: Search, group: Group) {
   decreases group.size
 
   if group.first_where(member => not is_needed(search, group, member)) is some(member) {
+    absentees_still_needed(search, all_but(group, member), group)
     trim(search, all_but(group, member))
   }
 }
