@@ -477,13 +477,13 @@ fn Search.is_spare(self, member: Name, bounds: Bounds, open: OpenPools) -> Bool 
 }
 
 // Whether there's a need such that, whichever of its open pools is used, that pool's core and those
-// who are kept would meet `need` without the member.
+// who are kept could do without the member for `need`.
 fn Search.is_met_anyway(self, need: Need, member: Name, bounds: Bounds, open: OpenPools) -> Bool {
-  proved require are_open(self, bounds, open)
+  proved require are_open(self, bounds, open) and is_stocked(@case, @signed, @today, need)
   claim if result { can_spare(self, need, member, bounds) }
 
   for index, other in @needs {
-    if open[index].all(at => @meets(need, others_with(other.pools[at], bounds, member))) {
+    if open[index].all(at => @can_do_without(member, need, bounds.kept, other.pools[at].core)) {
       proof cores_can_spare(self, need, member, bounds, index, open[index])
       return true
     }
@@ -492,9 +492,23 @@ fn Search.is_met_anyway(self, need: Need, member: Name, bounds: Bounds, open: Op
   false
 }
 
-// Returns those besides the member who are in every group that's within bounds and fills the pool.
-fn others_with(pool: Pool, bounds: Bounds, member: Name) -> List<Name> {
-  (bounds.kept + pool.core).filter(name => name != member)
+// Whether the rest of these people would meet the need, with the help of those who are in if the
+// member is away.
+fn Search.can_do_without(self, member: Name, need: Need, kept: [Name], core: [Name]) -> Bool {
+  proved require is_stocked(@case, @signed, @today, need)
+  claim if result { is_spare_among(self, need, member, kept + core) }
+
+  people = kept + core
+  others = people.filter(name => name != member)
+  if @meets(need, others) {
+    proof met_by_others_left(self, need, member, people, others)
+    return true
+  }
+
+  if not @away.has(member) { return false }
+  helpers = @fewest_newcomers(need, others, Bounds { invited: others }) else return false
+  proof met_by_others_left(self, need, member, people, others + helpers)
+  true
 }
 
 // Fewer people are better, and then those who could help with more of the needs.
@@ -839,12 +853,44 @@ spec fn are_open(search: Search, bounds: Bounds, open: OpenPools) -> Bool {
     and every index, indexes in open { lists_open_pools(search, bounds, index, indexes) }
 }
 
-// Every group within bounds would meet the need without the member.
+// Someone who's left to sign if the member doesn't. For a member who's away, that includes anyone
+// who isn't.
+spec fn is_left(search: Search, group: [Name], member: Name, name: Name) -> Bool {
+  name != member and (group.has(name) or (search.away.has(member) and not search.away.has(name)))
+}
+
+spec fn all_left(search: Search, group: [Name], member: Name) -> [Name] {
+  search.case.staff.people.keys().filter(name => is_left(search, group, member, name))
+}
+
+// Any group that has these people could do without the member for this need.
+spec fn is_spare_among(search: Search, need: Need, member: Name, people: [Name]) -> Bool {
+  opaque
+  every group: Group {
+    if is_within(people, group) {
+      is_met_with(
+        search.case,
+        need.rule,
+        search.signed,
+        all_left(search, group, member),
+        search.today,
+      )
+    }
+  }
+}
+
+// Every group within bounds could do without the member for this need.
 spec fn can_spare(search: Search, need: Need, member: Name, bounds: Bounds) -> Bool {
   opaque
   every group: Group {
     if is_in_bounds(search, group, bounds) {
-      is_met_with(search.case, need.rule, search.signed, all_but(group, member), search.today)
+      is_met_with(
+        search.case,
+        need.rule,
+        search.signed,
+        all_left(search, group, member),
+        search.today,
+      )
     }
   }
 }

@@ -137,3 +137,9 @@ for size, others, is_away in [(12, 0, False), (7, 5000, False), (12, 0, True)]:
         for second in "XYZ"
     }
     assert suggested(title, people, rules) == (pairs, False)
+
+# The committees are still away, and only one of the two counsels who could join them is in.
+people.update(Lee=person("HQ", "counsel"), Lou={**person("HQ", "counsel"), "away": [JANUARY]})
+rules[0] = [way(manager=1, counsel=1)]
+found = suggested("committees who are away, and a counsel", people, rules)
+assert found == ({pair | {"Lee"} for pair in pairs}, False)

@@ -14,13 +14,14 @@ pub proof fn more_signers_meet_it(
   more: [Name],
   today: Date,
 ) {
-  require is_within(fewer, more)
+  require every name in fewer { more.has(name) or not case.staff.people.has(name) }
   claim if is_met_with(case, rule, signed, fewer, today) {
     is_met_with(case, rule, signed, more, today)
   }
 
   prove every signature: Signature {
-    if is_given(signature, after_signing(signed, fewer, today)) {
+    if is_given(signature, after_signing(signed, fewer, today))
+        and case.staff.people.has(signature.signer) {
       is_given(signature, after_signing(signed, more, today))
     }
   }
@@ -128,6 +129,33 @@ proof fn serves_an_open_pool(
   }
 }
 
+proof fn met_by_others_left(
+  search: Search,
+  need: Need,
+  member: Name,
+  people: [Name],
+  others: [Name],
+) {
+  require every name in others { is_left(search, people, member, name) }
+  require is_met_with(search.case, need.rule, search.signed, others, search.today)
+  claim is_spare_among(search, need, member, people)
+
+  prove every group: Group {
+    if is_within(people, group) {
+      is_met_with(
+        search.case,
+        need.rule,
+        search.signed,
+        all_left(search, group, member),
+        search.today,
+      )
+    }
+  } by {
+    left = all_left(search, group, member)
+    more_signers_meet_it(search.case, need.rule, search.signed, others, left, search.today)
+  }
+}
+
 proof fn no_use_can_spare(search: Search, member: Name, bounds: Bounds, index: Size, open: [Size]) {
   require index < search.needs.size, lists_open_pools(search, bounds, index, open)
   require is_stocked(search.case, search.signed, search.today, search.needs[index])
@@ -139,7 +167,13 @@ proof fn no_use_can_spare(search: Search, member: Name, bounds: Bounds, index: S
   if not (any at in open { need.pools[at].helpers.has(member) }) {
     prove every group: Group {
       if is_in_bounds(search, group, bounds) {
-        is_met_with(search.case, need.rule, search.signed, all_but(group, member), search.today)
+        is_met_with(
+          search.case,
+          need.rule,
+          search.signed,
+          all_left(search, group, member),
+          search.today,
+        )
       }
     } by {
       serves_an_open_pool(search, group, bounds, index, open)
@@ -150,6 +184,7 @@ proof fn no_use_can_spare(search: Search, member: Name, bounds: Bounds, index: S
       }
 
       met_by_a_pool(search, need, all_but(group, member))
+      met_by_others_left(search, need, member, group, all_but(group, member))
     }
   }
 }
@@ -165,8 +200,7 @@ proof fn cores_can_spare(
   require index < search.needs.size, lists_open_pools(search, bounds, index, open)
   require is_stocked(search.case, search.signed, search.today, search.needs[index])
   require every at in open {
-    others = all_but(bounds.kept + search.needs[index].pools[at].core, member)
-    is_met_with(search.case, need.rule, search.signed, others, search.today)
+    is_spare_among(search, need, member, bounds.kept + search.needs[index].pools[at].core)
   }
 
   claim can_spare(search, need, member, bounds)
@@ -174,15 +208,19 @@ proof fn cores_can_spare(
   pools = search.needs[index].pools
   prove every group: Group {
     if is_in_bounds(search, group, bounds) {
-      is_met_with(search.case, need.rule, search.signed, all_but(group, member), search.today)
+      is_met_with(
+        search.case,
+        need.rule,
+        search.signed,
+        all_left(search, group, member),
+        search.today,
+      )
     }
   } by {
     serves_an_open_pool(search, group, bounds, index, open)
     if open.first_where(at => serves(pools[at], group)) is some(at) {
       core_is_within(pools[at], group)
-      others = all_but(bounds.kept + pools[at].core, member)
-      rest = all_but(group, member)
-      more_signers_meet_it(search.case, need.rule, search.signed, others, rest, search.today)
+      prove is_within(bounds.kept + pools[at].core, group)
     }
   }
 }
@@ -199,7 +237,15 @@ proof fn spare_member_no_group(search: Search, member: Name, bounds: Bounds) {
   claim every group: Group { not is_sought(search, group, bounds) }
 
   prove every group: Group {
-    if is_in_bounds(search, group, bounds) { not is_needed(search, group, member) }
+    if is_in_bounds(search, group, bounds) { not is_minimal(search, group) }
+  } by {
+    left = all_left(search, group, member)
+    prove suffices(search, left)
+    if search.away.has(member) {
+      prove not is_irreplaceable(search, group, member)
+    } else {
+      more_signers_suffice(search, left, all_but(group, member))
+    }
   }
 }
 
