@@ -21,6 +21,9 @@ const by_holder: List<Gate> = [:holder, :signer]
 const by_department: List<Gate> = [:department, :holder, :signer]
 const by_signer: List<Gate> = [:signer, :holder, :department]
 
+// The most places that are tried apart from the rest. It only affects speed.
+const max_part_size = 3
+
 // A gate is two nodes, with one edge between them that limits it to one unit. The last gate's
 // second node is the sink.
 type Node = source | sink | place(Int) | into(Gate, Str) | out_of(Gate, Str)
@@ -76,8 +79,8 @@ pub fn outlook(needed: [Int], candidates: [Signature], separate_departments: Boo
   first
 }
 
-// Returns the sets of open places that are likeliest to be short: each by itself, and then the two
-// with the fewest signers, the three with the fewest and so on, but never all of them.
+// Returns the sets of open places that are likeliest to be short, though never all of them: each
+// that needs several people, and then the two with the fewest signers, the three and so on.
 fn parts_of(needed: [Int], signer_counts: [Size]) -> List<List<Int>> {
   open = List
     .filled_by(needed.size, place => place)
@@ -85,8 +88,8 @@ fn parts_of(needed: [Int], signer_counts: [Size]) -> List<List<Int>> {
     .sorted_by(place => signer_counts[place])
   if open.size < 2 { return [] }
 
-  var parts: List<List<Int>> = open.map(place => [place])
-  for size in 2..open.size { parts.push(copy open[..size]) }
+  var parts: List<List<Int>> = open.filter(place => needed[place] > 1).map(place => [place])
+  for size in 2..min(open.size, max_part_size + 1) { parts.push(copy open[..size]) }
   parts
 }
 
