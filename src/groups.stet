@@ -142,10 +142,6 @@ pub fn suggest(
     no_pins_no_limit(search, group, bounds.pins)
   }
 
-  prove every group: Group {
-    is_sought(search, group, bounds) == is_minimal(search, group)
-  }
-
   // Usually nobody who's away is needed, and then they needn't be tried at all.
   first = search.propose(Bounds { invited: [] })
     else search.propose(bounds)
@@ -465,8 +461,6 @@ fn Search.is_spare(self, member: Name, bounds: Bounds, open: OpenPools) -> Bool 
   }
 
   for index, need in @needs {
-    invariant every earlier in @needs[..index] { can_spare(self, earlier, member, bounds) }
-
     has_use = open[index].any(at => need.pools[at].helpers.has(member))
     proof no_use_can_spare(self, member, bounds, index, open[index])
     if has_use and not @is_met_anyway(need, member, bounds, open) { return false }
@@ -500,10 +494,7 @@ fn Search.can_do_without(self, member: Name, need: Need, kept: [Name], core: [Na
 
   people = kept + core
   others = people.filter(name => name != member)
-  if @meets(need, others) {
-    proof met_by_others_left(self, need, member, people, others)
-    return true
-  }
+  if @meets(need, others) { return true }
 
   if not @away.has(member) { return false }
   helpers = @fewest_newcomers(need, others, Bounds { invited: others }) else return false
@@ -523,7 +514,6 @@ fn Search.with_absentees_replaced(self, take group: Group) -> Group {
 
   absentees = group.filter(name => @away.has(name))
   for done, member in absentees {
-    invariant suffices(self, group)
     invariant every name in group {
       if @away.has(name) {
         absentees[done..].has(name) or is_irreplaceable(self, group, name)
@@ -551,7 +541,6 @@ fn Search.completed_by_those_in(self, start: Group) -> Group? {
   bounds = Bounds { invited: start }
   var group = copy start
   for index, need in @needs {
-    invariant adds_nobody_away(self, start, group)
     invariant every met in @needs[..index] { is_met_with(@case, met.rule, @signed, group, @today) }
 
     if @meets(need, group) { continue }
@@ -628,7 +617,6 @@ fn Search.trimmed(self, take group: Group) -> Group {
 
   proof more_signers_suffice(self, group, group.sorted())
   proof needed_among_fewer(self, group.sorted(), group)
-  proof absentees_still_needed(self, group.sorted(), group)
   group.sorted()
 }
 

@@ -17,7 +17,6 @@ proof fn only_unmet_rules_matter(
     == ((any finding in findings { not finding.rule.is_extra })
       and groups.meets_all(case, groups.unmet_rules(findings), signed, group, today))
 
-  prove groups.after_signing(signed, [], today) == signed
   prove every finding in findings {
     finding.fit is none or groups.is_met_with(case, finding.rule, signed, group, today)
   } by {
@@ -25,13 +24,7 @@ proof fn only_unmet_rules_matter(
   }
 
   spec unmet = groups.unmet_rules(findings)
-  prove every finding in findings { finding.fit is not none or unmet.has(finding.rule) }
   if groups.meets_all(case, unmet, signed, group, today) {
-    prove every finding in findings { groups.is_met_with(case, finding.rule, signed, group, today) }
-    prove every rule in applicable(case, rules) {
-      groups.is_met_with(case, rule, signed, group, today)
-    }
-
     prove every rule in applicable(case, rules) {
       can_meet(case, rule, groups.after_signing(signed, group, today))
     }

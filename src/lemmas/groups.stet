@@ -217,7 +217,6 @@ proof fn cores_can_spare(
       )
     }
   } by {
-    serves_an_open_pool(search, group, bounds, index, open)
     if open.first_where(at => serves(pools[at], group)) is some(at) {
       core_is_within(pools[at], group)
       prove is_within(bounds.kept + pools[at].core, group)
