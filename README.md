@@ -121,14 +121,14 @@ NOTES.md has the finer rules, and the choices that were made where SPEC.md is si
 
 **Proved,** for every decision that `decide` returns:
 - The value is all that today's version can cost, to the cent. It's unlimited just when paid renewals have no end. Each amendment up to today's is listed, oldest first, with its day, its requester and the value that it replaced.
-- The rules that it reports are exactly those that apply to the contract at that value. Each is shown as met just when the signers can be arranged to fill all the places of one of its ways. Approvals dated after today, the day of the decision, aren't used.
+- The rules that it reports are exactly those that apply to the contract at that value, so none that lists categories or departments applies outside them. Each is shown as met just when the signers can be arranged to fill all the places of one of its ways. Approvals dated after today, the day of the decision, aren't used.
 - An approval of an earlier version is still good for a rule just when neither value is unlimited, and today's is at most the value signed plus the rule's tolerance. That holds however many amendments there are.
 - It's authorized just when every rule that it reports is shown as met, and one of them isn't extra.
 - Nobody fills two places in a joint approval, and nobody who requested the contract or an amendment up to today's fills any, by their own hand, as a stand-in or through one. Where departments have to be separate, they are.
 - Whoever fills a place held a post on the day they signed, and on that day had the role or stood in for someone who had it. A stand-in's limit is held against today's value, and not the value that they signed.
 - The person with the role met the place's `from` on the day of signing. The reporting line is that of whoever requested the version that was signed.
 - Each suggested group would complete the approval of today's version by signing today, and no smaller part of it would. If anybody could complete it today, a group is suggested.
-- If the people who aren't away today could complete the approval, nobody who's away is suggested. If they couldn't, anyone who's away may be, even where a colleague in the office could sign instead.
+- Someone who's away today is in a suggested group only if the rest of that group, with everyone who isn't away, couldn't complete the approval. The decision names as away just those in its groups who are.
 - A list that doesn't say it's cut short has every group that those two rules allow. One that does has reached its limit, and may leave out a smaller group than it shows.
 - An approval is listed as not counted just when its signer requested a version up to today's, it's dated after today, or it could fill no place of a rule that it's still good for. Each has the first reason that fits, and one that was signed before an amendment has the value that it was for.
 - Who's away never changes whether it's authorized, which rules are met, or which approvals are listed as not counted and why.
@@ -141,7 +141,7 @@ NOTES.md has the finer rules, and the choices that were made where SPEC.md is si
 **Where the proofs stop:**
 - They cover calls that return, and don't show that a call ends, how long it takes, or that it can't panic. Indexes, sums and the flow network's edges are checked as the program runs. No rule above rests on such a check.
 - They start from the records once those have been read. Two different names are two people, or two departments, and the dates of approvals and amendments are taken as true.
-- The search for signers takes hints from a network flow, which isn't proved. A hint is only used if a proved check agrees, so a bad one can cost time, but can't make the answer wrong.
+- The search for signers takes hints from network flows, which aren't proved. A hint is only used if a proved check agrees, so a bad one can cost time, but can't make the answer wrong.
 
 **Only tested,** on random companies:
 - The groups are in order, with none listed twice and no name twice in one. A list that says it's cut short really has more.
@@ -149,11 +149,21 @@ NOTES.md has the finer rules, and the choices that were made where SPEC.md is si
 - Who's away doesn't change which signers are shown in a rule's places.
 - A loop in the reporting lines is refused, and sound records aren't.
 - Two names that differ only in capitals, spacing, invisible characters or forms of a letter are refused.
-- When the flow says that the places can't be filled, the proved check agrees.
+- The library reads back any records that it writes.
+- When a flow says that the places can't be filled, the proved check agrees.
+- Drawn rotas, proxies and committees get their known answers within a test's time limit.
 - Whole decisions match a brute-force model, with and without amendments and people away, in case a claim misstates a rule.
 
-**Only tested,** by examples: reading the files and options, refusing other bad input, the day that the command decides for, and the rest of the report.
+**Only tested,** by examples: reading the files and options, refusing an empty list and other bad input, the day that the command decides for, and the rest of the report, including the "(away)" marks.
 
 The claims are at the top of `decide` and `away_changes_only_groups`, in src/approval.stet, and `stet prove --list-claims` lists them. src/lemmas/ has the longer proofs.
 
-In a company of 50,000 people with 5,000 managers, a verdict takes about 0.1 s, and ten groups for three overlapping rules take about 1 s. Very large quorums are slower: ten groups for a majority of 200 take about 6 s, and for one of 400 about 40 s. Fitting is a search, and some ordinary cases take minutes, even in a small company. That has been seen where a few directors stand in for the rest, and a rule needs several directors and a manager from separate departments. REVIEWS.md has the example.
+## How long it takes
+
+In a company of 50,000 people with 5,000 managers, a verdict takes about 0.1 s, and ten groups for three overlapping rules take about 1 s. Duty rotas, votes with proxies and choices among unanimous committees usually take under a second, with or without people away. test/waiting.py has examples.
+
+No time is saved by guessing, so some tables are hard. These are known to be slow:
+- **Very large groups.** Ten groups for a majority that nobody has signed take about 0.6 s for 200 members, 3 s for 400 and 30 s for 1,000. If the way also has a place that one of the members has to fill, such as the chair, 200 take about 9 s, and 45 s if they're all away.
+- **Very long lists.** Listing everyone who could sign alone takes about 4 s for 2,000 people, a minute for 5,000 and over 7 minutes for 10,000.
+- **Committees that only meet another rule between them.** Three rules that each need one of three committees of 12, and a fourth that needs 36 managers, take about 90 s to list their 27 groups.
+- **Tangles of stand-ins across many roles, from separate departments.** If a way has 20 or more roles, and each of barely enough signers stands in for several of them in different departments, even the verdict can take many seconds or minutes.

@@ -1,5 +1,7 @@
 # Reviews
 
+Each review describes the commit that it names. The duty rota, the vote with proxies, the committees, the empty list and the ignored absences have since been fixed. The other points stand.
+
 ## 2027-01-07, second review, at ee38d85
 
 Three more bugs were found, all of time. None needs `separate_departments` or `away`, unlike the first review's, which is still open. No wrong verdict, wrong group or panic was seen.

@@ -26,7 +26,7 @@ data Pool {
   given: List<Signature>,
   possible: List<Signature>,  // if everyone signed today
   helpers: Set<Name>,         // the signers of those
-  core: List<Name>,           // the helpers without whom its places can't be filled
+  core: List<Name>,           // helpers without whom its places can't be filled
 }
 
 data Need { rule: Rule, pools: List<Pool> }
