@@ -163,7 +163,7 @@ The claims are at the top of `decide` and `away_changes_only_groups`, in src/app
 In a company of 50,000 people with 5,000 managers, a verdict takes about 0.1 s, and ten groups for three overlapping rules take about 1 s. Duty rotas, votes with proxies and choices among unanimous committees usually take under a second, with or without people away. test/waiting.py has examples.
 
 No time is saved by guessing, so some tables are hard. These are known to be slow:
-- **Very large groups.** Ten groups for a majority that nobody has signed take about 0.6 s for 200 members, 3 s for 400 and 30 s for 1,000. If the way also has a place that one of the members has to fill, such as the chair, 200 take about 9 s, and 45 s if they're all away.
+- **Very large groups.** Ten groups for a majority that nobody has signed take about 0.6 s for 200 members, 3 s for 400 and 30 s for 1,000.
 - **Very long lists.** Listing everyone who could sign alone takes about 4 s for 2,000 people, a minute for 5,000 and over 7 minutes for 10,000.
 - **Committees that only meet another rule between them.** Three rules that each need one of three committees of 12, and a fourth that needs 36 managers, take about 90 s to list their 27 groups.
 - **Tangles of stand-ins across many roles, from separate departments.** If a way has 20 or more roles, and each of barely enough signers stands in for several of them in different departments, even the verdict can take many seconds or minutes.

@@ -41,11 +41,7 @@ type Builder {
 pub fn outlook(needed: [Int], candidates: [Signature], separate_departments: Bool) -> Outlook {
   var signers = List.filled(needed.size, Set<Str>())
   for candidate in candidates { signers[candidate.place].add(candidate.signer) }
-  for place, count in needed {
-    if count <= signers[place].size { continue }
-    bottlenecks = Set.of(signers[place].map(signer => Bottleneck.person(signer)))
-    return :short(Shortage { places: Set.of([place]), bottlenecks })
-  }
+  if too_few_signers(needed, signers) is some(shortage) { return :short(shortage) }
 
   // At first a stand-in only gives way to an earlier candidate, since those are favored.
   substitutes = substitutes_in_person(candidates, separate_departments)
@@ -77,6 +73,26 @@ pub fn outlook(needed: [Int], candidates: [Signature], separate_departments: Boo
   }
 
   first
+}
+
+// Counts the signers of each place, and of all together, which is much quicker than a flow.
+fn too_few_signers(needed: [Int], signers: [Set<Str>]) -> Shortage? {
+  for place, count in needed {
+    if count > signers[place].size { return shortage_of([place], signers[place]) }
+  }
+
+  // One place that has enough for all settles it.
+  total = needed.sum()
+  if signers.any(names => names.size >= total) { return none }
+  var everyone = Set<Str>()
+  for names in signers { everyone.add_all(names) }
+  if everyone.size >= total { return none }
+  shortage_of(List.filled_by(needed.size, place => place), everyone)
+}
+
+fn shortage_of(places: [Int], signers: Set<Str>) -> Shortage {
+  bottlenecks = Set.of(signers.map(signer => Bottleneck.person(signer)))
+  Shortage { places: Set.of(places), bottlenecks }
 }
 
 // Returns the sets of open places that are likeliest to be short, though never all of them: each

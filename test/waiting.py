@@ -122,6 +122,14 @@ assert len(groups) == 10 and has_more
 for group in groups:
     assert len(group) == 101 and group.issuperset(list(people)[150:]), group
 
+# The chair is a member too, and can't be both. They sign in person or by proxy.
+people["m0"]["posts"][0]["roles"] = ["member", "chair"]
+[proxy] = [name for name in people if {"person": "m0", **JANUARY} in people[name]["stands_in_for"]]
+groups, has_more = suggested("a vote with a chair", people, [[way(member=101, chair=1)]])
+assert len(groups) == 10 and has_more
+for group in groups:
+    assert len(group) == 102 and {name.split()[0] for name in group} & {"m0", proxy}, group
+
 # Each pair of committees is a group, since any member is a manager too.
 for size, others, is_away in [(12, 0, False), (7, 5000, False), (12, 0, True)]:
     people = {f"m{number}": person("HQ", "manager") for number in range(others)}
