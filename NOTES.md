@@ -38,7 +38,7 @@ None.
 - An approval that could fill no place of any rule gets the first reason that fits: its signer requested the contract; they requested an amendment; its day hasn't come; it would fill no place even if earlier approvals always stood; it was signed before an amendment.
 
 ### Being away
-- Only `away` says who's away, and having a stand-in doesn't. The stand-in of someone who's away may be suggested, unless they're away too.
+- Only `away` says who's away, and having a stand-in doesn't. The stand-in of someone who's away may be suggested, unless they're away too and aren't needed.
 - Groups that are left out for having someone who's away and isn't needed count toward neither `--groups` nor "(and other groups)".
 - A period needs both `from` and `until`, and includes both days. Periods may overlap, and one that ends before it starts is refused, whatever day is decided for.
 

@@ -57,7 +57,7 @@ Give a person `away`, a list of periods, and on those days they're only suggeste
 
 - Both days are needed, and both are included. Periods may overlap, and one that ends before it starts is refused.
 - Only the groups that remain count toward `--groups` and "(and other groups)".
-- Having a stand-in doesn't make someone away. The stand-in of someone who's away is still suggested, unless they're away too.
+- Having a stand-in doesn't make someone away. The stand-in of someone who's away is still suggested, unless they're away too and aren't needed.
 - Being away takes no authority from anyone. An approval counts just the same if its signer was away then, or is now.
 
 **Someone who's away is needed in a group** if the rest of that group, together with everyone who isn't away, couldn't complete the approval. That's the whole test, so one group may have more people away than another. With Lee, Dora and Fay away, the demo's only group is:
@@ -160,7 +160,7 @@ The claims are at the top of `decide` and `away_changes_only_groups`, in src/app
 
 ## How long it takes
 
-In a company of 50,000 people with 5,000 managers, a verdict takes about 0.1 s, and ten groups for three overlapping rules take about 1 s. Duty rotas, votes with proxies and choices among unanimous committees usually take under a second, with or without people away. test/waiting.py has examples.
+In a company of 50,000 people with 5,000 managers, a verdict takes about 0.1 s, and ten groups for three overlapping rules take about 1 s. Duty rotas, votes with proxies and choices among unanimous committees usually take a second or two at most, with or without people away. test/waiting.py has examples.
 
 No time is saved by guessing, so some tables are hard. These are known to be slow:
 - **Very large groups.** Ten groups for a majority that nobody has signed take about 0.6 s for 200 members, 3 s for 400 and 30 s for 1,000.
