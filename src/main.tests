@@ -1,16 +1,28 @@
-// These tests run the real main on a simulated machine, with the demo's files.
-import server/scenarios { CommandResult, run_command, write_file }
+// Runs the real main on a simulated machine, and checks what it prints and its exit code.
+import server/scenarios { CommandResult, run_command }
 
 const demo_company: Str = embed "../demo/company.json"
 const demo_contract: Str = embed "../demo/contract.json"
+const demo_day = "2027-01-06"  // as in README.md
 
-fn with_demo(scene: fn()) {
-  files = [("company.json", demo_company.bytes), ("contract.json", demo_contract.bytes)]
-  scenarios.run(main, autostart: false, files: files, scene)
+// Its purchase rules tolerate a rise of 10%, and its legal review none.
+const tolerant_company: Str = embed "../test/tolerant_company.json"
+
+// Runs the command on a machine that has these two files.
+fn run_with(company: Str, contract: Str, arguments: Str) -> CommandResult {
+  files = [("company.json", company.bytes), ("contract.json", contract.bytes)]
+  var result = CommandResult {}
+  scenarios.run(main, autostart: false, files: files, () => { result = run_command(arguments) })
+  result
 }
 
-fn check(options: Str = "") -> CommandResult {
-  run_command("company.json contract.json --on 2027-01-06 {options}")
+fn check(company: Str, contract: Str, day: Str = "2027-01-07", options: Str = "") -> CommandResult {
+  run_with(company, contract, "company.json contract.json --on {day} {options}")
+}
+
+// A contract of Rae's for Sales, with these other fields.
+fn contract_for(category: Str, fields: Str) -> Text {
+  `{"department": "Sales", "requester": "Rae", ` + "\"category\": \"{category}\", {fields}}"
 }
 
 fn refusal(message: Str) -> CommandResult {
@@ -40,10 +52,11 @@ test "an incomplete contract gets its needs and its groups" with scenarios {
 
     """
 
-  with_demo(() => {
-    expect check() == CommandResult { exit_code: 1, stdout: expected }
-    expect check("--groups 1").stdout.ends_with(" + Lee\n  (and other groups)\n")
-  })
+  expect check(demo_company, demo_contract, demo_day)
+    == CommandResult { exit_code: 1, stdout: expected }
+
+  cut_short = check(demo_company, demo_contract, demo_day, "--groups 1")
+  expect cut_short.stdout.ends_with(" + Lee\n  (and other groups)\n")
 }
 
 test "an authorized contract shows who filled each place" with scenarios {
@@ -64,29 +77,18 @@ test "an authorized contract shows who filled each place" with scenarios {
     .replace(`"Rae", "day": "2026-12-28"`, `"Ivan", "day": "2027-01-04"`)
     .replace("2026-12-30", "2027-01-06")
 
-  with_demo(() => {
-    write_file("contract.json", signed)
-    expect check() == CommandResult { stdout: expected }
-  })
+  expect check(demo_company, signed, demo_day) == CommandResult { stdout: expected }
 }
 
 test "the report says why there are no groups" with scenarios {
-  with_demo(() => {
-    early = run_command("company.json contract.json --on 2026-12-31").stdout
-    expect early.contains("Sam on 2027-01-05: that day hasn't come yet\n")
-    expect early.ends_with("\nNo group could complete the approval today.\n")
+  early = check(demo_company, demo_contract, "2026-12-31").stdout
+  expect early.contains("Sam on 2027-01-05: that day hasn't come yet\n")
+  expect early.ends_with("\nNo group could complete the approval today.\n")
 
-    write_file(
-      "company.json",
-      demo_company.replace(`"over": 25000`, `"over": 25000, "up_to": 99000`),
-    )
-    write_file("contract.json", demo_contract.replace(`"times": 2, `, ""))
-    endless = check().stdout
-    expect endless.starts_with(
-      "incomplete\nValue: unlimited, since it renews until it's canceled\n"
-    )
-    expect endless.ends_with("\nNo rule gives anyone authority over this contract.\n")
-  })
+  capped = demo_company.replace(`"over": 25000`, `"over": 25000, "up_to": 99000`)
+  endless = check(capped, demo_contract.replace(`"times": 2, `, ""), demo_day).stdout
+  expect endless.starts_with("incomplete\nValue: unlimited, since it renews until it's canceled\n")
+  expect endless.ends_with("\nNo rule gives anyone authority over this contract.\n")
 }
 
 // The demo's contract, with these amendments.
@@ -109,14 +111,13 @@ test "each amendment is listed under the value, with the value that it replaced"
     Small purchases
     """
 
-  with_demo(() => {
-    write_file("contract.json", amended([made_endless, made_cheap]))
-    expect check().stdout.starts_with(expected)
+  contract = amended([made_endless, made_cheap])
+  expect check(demo_company, contract, demo_day).stdout.starts_with(expected)
+}
 
-    write_file("contract.json", amended([made_cheap, made_endless]))
-    expect check()
-      == refusal("contract.json: the amendment of 2027-01-02 isn't later than the one before it")
-  })
+test "amendments that are out of order are refused" with scenarios {
+  expect check(demo_company, amended([made_cheap, made_endless]), demo_day)
+    == refusal("contract.json: the amendment of 2027-01-02 isn't later than the one before it")
 }
 
 test "a wrong contract is refused" with scenarios {
@@ -133,19 +134,14 @@ test "a wrong contract is refused" with scenarios {
     ("2026-12-30", "2026-02-30", `"approvals[1].day": must be a date, such as 2026-01-02`),
   )
 
-  with_demo(() => {
-    write_file("contract.json", demo_contract.replace(right, wrong))
-    expect check() == refusal("contract.json: {message}")
-  })
+  contract = demo_contract.replace(right, wrong)
+  expect check(demo_company, contract, demo_day) == refusal("contract.json: {message}")
 }
 
-test "a wrong company, a missing file or a wrong option is refused" with scenarios {
-  with_demo(() => {
-    expect check("--groups 0").exit_code == 2
-    expect run_command("x contract.json") == refusal("x: no such file or folder")
-    write_file("company.json", demo_company.replace(`"reports_to": "Sam"`, `"reports_to": "Rae"`))
-    expect check() == refusal("company.json: the reporting line above Rae is a loop on 2025-05-01")
-  })
+test "a wrong option or a missing file is refused" with scenarios {
+  expect check(demo_company, demo_contract, demo_day, "--groups 0").exit_code == 2
+  expect run_with(demo_company, demo_contract, "x contract.json")
+    == refusal("x: no such file or folder")
 }
 
 test "the report says where a place has to be filled from" with scenarios {
@@ -155,10 +151,9 @@ test "the report says where a place has to be filled from" with scenarios {
     (`"above_requester"`, "above the requester"),
   )
 
-  with_demo(() => {
-    write_file("company.json", demo_company.replace(`{"department": "Legal"}`, scope))
-    expect check().stdout.contains("Legal review: not met. It needs one of:\n  counsel {words}\n")
-  })
+  company = demo_company.replace(`{"department": "Legal"}`, scope)
+  report = check(company, demo_contract, demo_day).stdout
+  expect report.contains("Legal review: not met. It needs one of:\n  counsel {words}\n")
 }
 
 test "records that disagree are refused, and the message says who to look at" with scenarios {
@@ -166,15 +161,18 @@ test "records that disagree are refused, and the message says who to look at" wi
     (`"Ivan":`, `"rae":`, "Rae is listed twice"),
     (`"until": "2026-12-31"`, `"until": "2027-01-01"`, "Lee has two posts on 2027-01-01"),
     (`"reports_to": "Fay"`, `"reports_to": "Faye"`, "Ivan reports to Faye, who isn't listed"),
+    (
+      `"reports_to": "Sam"`,
+      `"reports_to": "Rae"`,
+      "the reporting line above Rae is a loop on 2025-05-01",
+    ),
     (`"person": "Fay"`, `"person": "Faye"`, "Sam stands in for Faye, who isn't listed"),
     (`"person": "Fay"`, `"person": "Sam"`, "Sam is their own stand-in"),
     (`["Board",`, `["sales", "Board",`, "the department Sales is listed twice"),
   )
 
-  with_demo(() => {
-    write_file("company.json", demo_company.replace(right, wrong))
-    expect check() == refusal("company.json: {message}")
-  })
+  company = demo_company.replace(right, wrong)
+  expect check(company, demo_contract, demo_day) == refusal("company.json: {message}")
 }
 
 test "a period away needs both of its days, in order" with scenarios {
@@ -187,39 +185,15 @@ test "a period away needs both of its days, in order" with scenarios {
     (`{"until": "2027-01-04"}`, `"people.*.away[0].from, line 6": is needed`),
   )
 
-  with_demo(() => {
-    write_file(
-      "company.json",
-      demo_company.replace(`"Fay": {`, `"Fay": {"away": [` + period + "], "),
-    )
-    expect check() == refusal("company.json: {message}")
-  })
+  company = with_away([("Fay", period)], demo_company)
+  expect check(company, demo_contract, demo_day) == refusal("company.json: {message}")
 }
 
 // If the second one won, Rae could approve her own contract.
 test "a contract can't name its requester twice" with scenarios {
-  with_demo(() => {
-    write_file("contract.json", demo_contract.replace(`"costs"`, `"requester": "Ivan", "costs"`))
-    expect check() == refusal(`contract.json: "requester": appears twice`)
-  })
-}
-
-const tolerant_company: Str = embed "../test/tolerant_company.json"
-
-// Runs the command on a contract of Rae's. The purchase rules tolerate 10%, and legal review none.
-fn expect_result(
-  category: Str,
-  fields: Str,
-  expected: CommandResult,
-  company: Str = tolerant_company,
-  options: Str = "--on 2027-01-07",
-) {
-  contract =
-    `{"department": "Sales", "requester": "Rae", ` + "\"category\": \"{category}\", {fields}}"
-  files = [("company.json", company.bytes), ("contract.json", contract.bytes)]
-  scenarios.run(main, autostart: false, files: files, () => {
-    expect run_command("company.json contract.json {options}") == expected
-  })
+  contract = demo_contract.replace(`"costs"`, `"requester": "Ivan", "costs"`)
+  expect check(demo_company, contract, demo_day)
+    == refusal(`contract.json: "requester": appears twice`)
 }
 
 test "approvals stand up to the tolerance, and a later amendment has no effect yet" with scenarios {
@@ -247,7 +221,8 @@ test "approvals stand up to the tolerance, and a later amendment has no effect y
 
     """
 
-  expect_result("goods", fields, CommandResult { exit_code: 0, stdout })
+  expect check(tolerant_company, contract_for("goods", fields))
+    == CommandResult { exit_code: 0, stdout }
 }
 
 test "a cent over the tolerance voids the oldest approval, and not a later one" with scenarios {
@@ -282,7 +257,8 @@ test "a cent over the tolerance voids the oldest approval, and not a later one" 
 
     """
 
-  expect_result("goods", fields, CommandResult { exit_code: 1, stdout })
+  expect check(tolerant_company, contract_for("goods", fields))
+    == CommandResult { exit_code: 1, stdout }
 }
 
 test "a rise can pass a stand-in's limit, and each rule has its own tolerance" with scenarios {
@@ -320,7 +296,8 @@ test "a rise can pass a stand-in's limit, and each rule has its own tolerance" w
 
     """
 
-  expect_result("software", fields, CommandResult { exit_code: 1, stdout })
+  expect check(tolerant_company, contract_for("software", fields))
+    == CommandResult { exit_code: 1, stdout }
 }
 
 test "a cut in price lets approvals count under today's rule and limits" with scenarios {
@@ -348,7 +325,8 @@ test "a cut in price lets approvals count under today's rule and limits" with sc
 
     """
 
-  expect_result("goods", fields, CommandResult { exit_code: 0, stdout })
+  expect check(tolerant_company, contract_for("goods", fields))
+    == CommandResult { exit_code: 0, stdout }
 }
 
 test "an amendment's requester doesn't count, in person or through a stand-in" with scenarios {
@@ -384,7 +362,8 @@ test "an amendment's requester doesn't count, in person or through a stand-in" w
 
     """
 
-  expect_result("goods", fields, CommandResult { exit_code: 1, stdout })
+  expect check(tolerant_company, contract_for("goods", fields))
+    == CommandResult { exit_code: 1, stdout }
 }
 
 test "the requester's manager is that of the version that was signed" with scenarios {
@@ -418,7 +397,8 @@ test "the requester's manager is that of the version that was signed" with scena
 
     """
 
-  expect_result("goods", fields, CommandResult { exit_code: 1, stdout })
+  expect check(tolerant_company, contract_for("goods", fields))
+    == CommandResult { exit_code: 1, stdout }
 }
 
 test "an approval of an unlimited value doesn't outlive an amendment" with scenarios {
@@ -451,7 +431,8 @@ test "an approval of an unlimited value doesn't outlive an amendment" with scena
 
     """
 
-  expect_result("goods", fields, CommandResult { exit_code: 1, stdout })
+  expect check(tolerant_company, contract_for("goods", fields))
+    == CommandResult { exit_code: 1, stdout }
 }
 
 test "two amendments on one day are refused" with scenarios {
@@ -467,7 +448,7 @@ test "two amendments on one day are refused" with scenarios {
     `
 
   message = "contract.json: the amendment of 2027-01-06 isn't later than the one before it"
-  expect_result("goods", fields, refusal(message))
+  expect check(tolerant_company, contract_for("goods", fields)) == refusal(message)
 }
 
 // The same records, but each of these people is away for the periods that are listed.
@@ -481,34 +462,30 @@ fn with_away(people: [(Str, Str)], records: Str = tolerant_company) -> Text {
   company
 }
 
+const away_today = `{"from": "2027-01-04", "until": "2027-01-15"}`
+
 const large_costs = `"costs": {"first_term": 60000}`
 
-// The result for goods at those costs, when nobody has signed.
-fn suggesting(groups: [Str]) -> CommandResult {
-  start = """
-    incomplete
-    Value: 60,000.00
+fn large_purchase() -> Text { contract_for("goods", large_costs) }
 
-    Large purchases: not met. It needs one of:
-      director
-      2 x manager, from separate departments
+const large_purchase_needs = """
+  Value: 60,000.00
 
-    Any one of these groups could complete the approval by signing today:
+  Large purchases: not met. It needs one of:
+    director
+    2 x manager, from separate departments
+  """
 
-    """
-
-  CommandResult { exit_code: 1, stdout: start + groups.map(group => "  {group}\n").join("") }
+// The result when nobody has signed. `needs` is the report from the value to the last rule.
+fn suggesting(groups: [Str], needs: Str = large_purchase_needs) -> CommandResult {
+  heading = "Any one of these groups could complete the approval by signing today:"
+  lines = groups.map(group => "  {group}\n").join("")
+  CommandResult { exit_code: 1, stdout: "incomplete\n{needs}\n\n{heading}\n{lines}" }
 }
 
 test "on someone's last day away, their stand-in is suggested and they aren't" with scenarios {
   company = with_away([("Fay", `{"from": "2027-01-04", "until": "2027-01-15"}`)])
-  expect_result(
-    "goods",
-    large_costs,
-    suggesting(["Dora", "Ivan + Sam"]),
-    company,
-    "--on 2027-01-15",
-  )
+  expect check(company, large_purchase(), "2027-01-15") == suggesting(["Dora", "Ivan + Sam"])
 }
 
 test "periods that end yesterday or start tomorrow leave nobody out" with scenarios {
@@ -518,13 +495,13 @@ test "periods that end yesterday or start tomorrow leave nobody out" with scenar
     ("Sam", ""),
   ])
 
-  expect_result("goods", large_costs, suggesting(["Dora", "Fay + Sam", "Ivan + Sam"]), company)
+  expect check(company, large_purchase()) == suggesting(["Dora", "Fay + Sam", "Ivan + Sam"])
 }
 
 test "only the groups that remain count toward --groups" with scenarios {
   company = with_away([("Dora", `{"from": "2027-01-07", "until": "2027-01-07"}`)])
-  expected = suggesting(["Fay + Sam", "Ivan + Sam"])
-  expect_result("goods", large_costs, expected, company, "--on 2027-01-07 --groups 2")
+  expect check(company, large_purchase(), options: "--groups 2")
+    == suggesting(["Fay + Sam", "Ivan + Sam"])
 }
 
 test "an approval from the road counts" with scenarios {
@@ -539,7 +516,7 @@ test "an approval from the road counts" with scenarios {
 
     """
 
-  expect_result("goods", fields, CommandResult { exit_code: 0, stdout }, company)
+  expect check(company, contract_for("goods", fields)) == CommandResult { exit_code: 0, stdout }
 }
 
 test "groups build on a signer who has gone away, and leave out a stand-in who has" with scenarios {
@@ -569,7 +546,7 @@ test "groups build on a signer who has gone away, and leave out a stand-in who h
 
     """
 
-  expect_result("software", fields, CommandResult { exit_code: 1, stdout }, company)
+  expect check(company, contract_for("software", fields)) == CommandResult { exit_code: 1, stdout }
 }
 
 test "someone who's away isn't asked to sign again after an amendment" with scenarios {
@@ -597,13 +574,13 @@ test "someone who's away isn't asked to sign again after an amendment" with scen
 
     """
 
-  expect_result("goods", fields, CommandResult { exit_code: 1, stdout }, company)
+  expect check(company, contract_for("goods", fields)) == CommandResult { exit_code: 1, stdout }
 }
 
 test "a period away that ends before it starts is refused, though today is between" with scenarios {
   company = with_away([("Fay", `{"from": "2027-01-15", "until": "2027-01-04"}`)])
   expected = refusal(`company.json: "people.*.away[0], line 6": ends before it starts`)
-  expect_result("goods", large_costs, expected, company)
+  expect check(company, large_purchase()) == expected
 }
 
 test "the report doesn't say that no group could sign when those who could are away"
@@ -611,7 +588,7 @@ test "the report doesn't say that no group could sign when those who could are a
   today = `{"from": "2027-01-07", "until": "2027-01-07"}`
   company = with_away([("Dora", today), ("Sam", today)])
   expected = suggesting(["Dora (away)", "Fay + Sam (away)", "Ivan + Sam (away)"])
-  expect_result("goods", large_costs, expected, company)
+  expect check(company, large_purchase()) == expected
 }
 
 test "a rule whose last category was removed is refused, and doesn't cover goods" with scenarios {
@@ -627,7 +604,7 @@ test "a rule whose last category was removed is refused, and doesn't cover goods
 
   fields = `"costs": {"first_term": 3000000}, "approvals": [{"signer": "Sam", "day": "2027-01-05"}]`
   expected = refusal(`company.json: "rules[0].categories": can't be empty`)
-  expect_result("goods", fields, expected, company)
+  expect check(company, contract_for("goods", fields)) == expected
 }
 
 test "a rule with no departments is refused, though it wouldn't apply" with scenarios {
@@ -635,21 +612,16 @@ test "a rule with no departments is refused, though it wouldn't apply" with scen
   fields =
     `"costs": {"first_term": 3000000}, "approvals": [{"signer": "Dora", "day": "2027-01-05"}]`
   expected = refusal(`company.json: "rules[2].departments": can't be empty`)
-  expect_result("goods", fields, expected, company)
+  expect check(company, contract_for("goods", fields)) == expected
 }
-
-const away_today = `{"from": "2027-01-04", "until": "2027-01-15"}`
 
 test "only the one who's needed is suggested from among those who are away" with scenarios {
   company =
     with_away([("Lee", away_today), ("Dora", away_today), ("Fay", away_today)], demo_company)
-  with_demo(() => {
-    write_file("company.json", company)
-    result = run_command("company.json contract.json --on 2027-01-07 --groups {each(1, 10)}")
-    expect result.exit_code == 1
-    expect result.stdout.ends_with("by signing today:\n  Ivan + Lee (away)\n")
-    expect result.stdout.count("(away)") == 1
-  })
+  result = check(company, demo_contract, options: "--groups {each(1, 10)}")
+  expect result.exit_code == 1
+  expect result.stdout.ends_with("by signing today:\n  Ivan + Lee (away)\n")
+  expect result.stdout.count("(away)") == 1
 }
 
 const two_directors = `
@@ -671,36 +643,26 @@ const two_directors = `
   ]}
   `
 
-// Checks the report for that company, when these people are away and nobody has signed.
-fn expect_groups_without(away: [Str], groups: [Str]) {
-  start = """
-    incomplete
-    Value: 50,000.00
+const two_directors_needs = """
+  Value: 50,000.00
 
-    Spend: not met. It needs one of:
-      director
-      2 x manager, from separate departments
+  Spend: not met. It needs one of:
+    director
+    2 x manager, from separate departments
 
-    Legal: not met. It needs one of:
-      counsel
-
-    Any one of these groups could complete the approval by signing today:
-
-    """
-
-  stdout = start + groups.map(group => "  {group}\n").join("")
-  company = with_away(away.map(name => (name, away_today)), two_directors)
-  fields = `"costs": {"first_term": 50000}`
-  expect_result("goods", fields, CommandResult { exit_code: 1, stdout }, company)
-}
+  Legal: not met. It needs one of:
+    counsel
+  """
 
 test "a director who's away isn't suggested in place of two managers who are in" with scenarios {
-  expect_groups_without(["Dora", "Dan", "Lee"], ["Fay + Lee (away) + Sam"])
+  company = with_away(["Dora", "Dan", "Lee"].map(name => (name, away_today)), two_directors)
+  expect check(company, contract_for("goods", `"costs": {"first_term": 50000}`))
+    == suggesting(["Fay + Lee (away) + Sam"], two_directors_needs)
 }
 
 test "one group may have more people away than another" with scenarios {
-  expect_groups_without(
-    ["Dora", "Dan", "Fay", "Sam"],
-    ["Dan (away) + Lee", "Dora (away) + Lee", "Fay (away) + Lee + Sam (away)"],
-  )
+  company = with_away(["Dora", "Dan", "Fay", "Sam"].map(name => (name, away_today)), two_directors)
+  groups = ["Dan (away) + Lee", "Dora (away) + Lee", "Fay (away) + Lee + Sam (away)"]
+  expect check(company, contract_for("goods", `"costs": {"first_term": 50000}`))
+    == suggesting(groups, two_directors_needs)
 }
