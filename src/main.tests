@@ -1,4 +1,5 @@
-// Runs the real main on a simulated machine, and checks what it prints and its exit code.
+// Runs the real main on a simulated machine, and checks what it prints and its exit code. The tests
+// come in four sections: the report, amendments, people who are away, and refusals.
 import server/scenarios { CommandResult, run_command }
 
 const demo_company: Str = embed "../demo/company.json"
@@ -25,9 +26,7 @@ fn contract_for(category: Str, fields: Str) -> Text {
   `{"department": "Sales", "requester": "Rae", ` + "\"category\": \"{category}\", {fields}}"
 }
 
-fn refusal(message: Str) -> CommandResult {
-  CommandResult { exit_code: 2, stderr: "signatures: {message}\n" }
-}
+// **The report**
 
 test "an incomplete contract gets its needs and its groups" with scenarios {
   expected = """
@@ -91,6 +90,20 @@ test "the report says why there are no groups" with scenarios {
   expect endless.ends_with("\nNo rule gives anyone authority over this contract.\n")
 }
 
+test "the report says where a place has to be filled from" with scenarios {
+  (scope, words) = each(
+    (`"contract_department"`, "in the contract's department"),
+    (`"requesters_manager"`, "to whom the requester reports"),
+    (`"above_requester"`, "above the requester"),
+  )
+
+  company = demo_company.replace(`{"department": "Legal"}`, scope)
+  report = check(company, demo_contract, demo_day).stdout
+  expect report.contains("Legal review: not met. It needs one of:\n  counsel {words}\n")
+}
+
+// **Amendments**
+
 // The demo's contract, with these amendments.
 fn amended(amendments: [Str]) -> Text {
   demo_contract.replace(`"approvals"`, `"amendments": [` + amendments.join(", ") + `], "approvals"`)
@@ -113,87 +126,6 @@ test "each amendment is listed under the value, with the value that it replaced"
 
   contract = amended([made_endless, made_cheap])
   expect check(demo_company, contract, demo_day).stdout.starts_with(expected)
-}
-
-test "amendments that are out of order are refused" with scenarios {
-  expect check(demo_company, amended([made_cheap, made_endless]), demo_day)
-    == refusal("contract.json: the amendment of 2027-01-02 isn't later than the one before it")
-}
-
-test "a wrong contract is refused" with scenarios {
-  (right, wrong, message) = each(
-    (`"Lee"`, `"Leigh"`, "the company lists no person called Leigh"),
-    (`"times": 2`, `"times": 2000`, "the contract's value is too large to work out"),
-    (
-      `"renewals"`,
-      `"renewal"`,
-      `"costs": line 8: renewal isn't allowed here. Did you mean renewals?`,
-    ),
-    ("18000", "-1", `"costs.first_term": must be at least 0`),
-    ("18000", "0.001", `"costs.first_term": must have at most 2 digits after the point`),
-    ("2026-12-30", "2026-02-30", `"approvals[1].day": must be a date, such as 2026-01-02`),
-  )
-
-  contract = demo_contract.replace(right, wrong)
-  expect check(demo_company, contract, demo_day) == refusal("contract.json: {message}")
-}
-
-test "a wrong option or a missing file is refused" with scenarios {
-  expect check(demo_company, demo_contract, demo_day, "--groups 0").exit_code == 2
-  expect run_with(demo_company, demo_contract, "x contract.json")
-    == refusal("x: no such file or folder")
-}
-
-test "the report says where a place has to be filled from" with scenarios {
-  (scope, words) = each(
-    (`"contract_department"`, "in the contract's department"),
-    (`"requesters_manager"`, "to whom the requester reports"),
-    (`"above_requester"`, "above the requester"),
-  )
-
-  company = demo_company.replace(`{"department": "Legal"}`, scope)
-  report = check(company, demo_contract, demo_day).stdout
-  expect report.contains("Legal review: not met. It needs one of:\n  counsel {words}\n")
-}
-
-test "records that disagree are refused, and the message says who to look at" with scenarios {
-  (right, wrong, message) = each(
-    (`"Ivan":`, `"rae":`, "Rae is listed twice"),
-    (`"until": "2026-12-31"`, `"until": "2027-01-01"`, "Lee has two posts on 2027-01-01"),
-    (`"reports_to": "Fay"`, `"reports_to": "Faye"`, "Ivan reports to Faye, who isn't listed"),
-    (
-      `"reports_to": "Sam"`,
-      `"reports_to": "Rae"`,
-      "the reporting line above Rae is a loop on 2025-05-01",
-    ),
-    (`"person": "Fay"`, `"person": "Faye"`, "Sam stands in for Faye, who isn't listed"),
-    (`"person": "Fay"`, `"person": "Sam"`, "Sam is their own stand-in"),
-    (`["Board",`, `["sales", "Board",`, "the department Sales is listed twice"),
-  )
-
-  company = demo_company.replace(right, wrong)
-  expect check(company, demo_contract, demo_day) == refusal("company.json: {message}")
-}
-
-test "a period away needs both of its days, in order" with scenarios {
-  (period, message) = each(
-    (
-      `{"from": "2020-01-02", "until": "2020-01-01"}`,
-      `"people.*.away[0], line 6": ends before it starts`,
-    ),
-    (`{"from": "2027-01-04"}`, `"people.*.away[0].until, line 6": is needed`),
-    (`{"until": "2027-01-04"}`, `"people.*.away[0].from, line 6": is needed`),
-  )
-
-  company = with_away([("Fay", period)], demo_company)
-  expect check(company, demo_contract, demo_day) == refusal("company.json: {message}")
-}
-
-// If the second one won, Rae could approve her own contract.
-test "a contract can't name its requester twice" with scenarios {
-  contract = demo_contract.replace(`"costs"`, `"requester": "Ivan", "costs"`)
-  expect check(demo_company, contract, demo_day)
-    == refusal(`contract.json: "requester": appears twice`)
 }
 
 test "approvals stand up to the tolerance, and a later amendment has no effect yet" with scenarios {
@@ -435,21 +367,7 @@ test "an approval of an unlimited value doesn't outlive an amendment" with scena
     == CommandResult { exit_code: 1, stdout }
 }
 
-test "two amendments on one day are refused" with scenarios {
-  fields = `
-    "costs": {"first_term": 60000},
-    "amendments": [
-      {"day": "2027-01-06", "requester": "Rae", "costs": {"first_term": 61000}},
-      {"day": "2027-01-06", "requester": "Rae", "costs": {"first_term": 62000}}
-    ],
-    "approvals": [
-      {"signer": "Dora", "day": "2027-01-04"}
-    ]
-    `
-
-  message = "contract.json: the amendment of 2027-01-06 isn't later than the one before it"
-  expect check(tolerant_company, contract_for("goods", fields)) == refusal(message)
-}
+// **People who are away**
 
 // The same records, but each of these people is away for the periods that are listed.
 fn with_away(people: [(Str, Str)], records: Str = tolerant_company) -> Text {
@@ -577,42 +495,12 @@ test "someone who's away isn't asked to sign again after an amendment" with scen
   expect check(company, contract_for("goods", fields)) == CommandResult { exit_code: 1, stdout }
 }
 
-test "a period away that ends before it starts is refused, though today is between" with scenarios {
-  company = with_away([("Fay", `{"from": "2027-01-15", "until": "2027-01-04"}`)])
-  expected = refusal(`company.json: "people.*.away[0], line 6": ends before it starts`)
-  expect check(company, large_purchase()) == expected
-}
-
 test "the report doesn't say that no group could sign when those who could are away"
     with scenarios {
   today = `{"from": "2027-01-07", "until": "2027-01-07"}`
   company = with_away([("Dora", today), ("Sam", today)])
   expected = suggesting(["Dora (away)", "Fay + Sam (away)", "Ivan + Sam (away)"])
   expect check(company, large_purchase()) == expected
-}
-
-test "a rule whose last category was removed is refused, and doesn't cover goods" with scenarios {
-  company = `
-    {"departments": ["Sales"],
-    "categories": ["goods", "software"],
-    "people": {
-      "Rae": {"posts": [{"from": "2020-01-01", "department": "Sales"}]},
-      "Sam": {"posts": [{"from": "2020-01-01", "department": "Sales", "roles": ["manager"]}]}
-    },
-    "rules": [{"name": "Software", "categories": [], "any_of": [{"all_of": [{"role": "manager"}]}]}]}
-    `
-
-  fields = `"costs": {"first_term": 3000000}, "approvals": [{"signer": "Sam", "day": "2027-01-05"}]`
-  expected = refusal(`company.json: "rules[0].categories": can't be empty`)
-  expect check(company, contract_for("goods", fields)) == expected
-}
-
-test "a rule with no departments is refused, though it wouldn't apply" with scenarios {
-  company = demo_company.replace(`"is_extra": true`, `"is_extra": true, "departments": []`)
-  fields =
-    `"costs": {"first_term": 3000000}, "approvals": [{"signer": "Dora", "day": "2027-01-05"}]`
-  expected = refusal(`company.json: "rules[2].departments": can't be empty`)
-  expect check(company, contract_for("goods", fields)) == expected
 }
 
 test "only the one who's needed is suggested from among those who are away" with scenarios {
@@ -665,4 +553,118 @@ test "one group may have more people away than another" with scenarios {
   groups = ["Dan (away) + Lee", "Dora (away) + Lee", "Fay (away) + Lee + Sam (away)"]
   expect check(company, contract_for("goods", `"costs": {"first_term": 50000}`))
     == suggesting(groups, two_directors_needs)
+}
+
+// **Refusals**
+
+fn refusal(message: Str) -> CommandResult {
+  CommandResult { exit_code: 2, stderr: "signatures: {message}\n" }
+}
+
+test "a wrong option or a missing file is refused" with scenarios {
+  expect check(demo_company, demo_contract, demo_day, "--groups 0").exit_code == 2
+  expect run_with(demo_company, demo_contract, "x contract.json")
+    == refusal("x: no such file or folder")
+}
+
+test "records that disagree are refused, and the message says who to look at" with scenarios {
+  (right, wrong, message) = each(
+    (`"Ivan":`, `"rae":`, "Rae is listed twice"),
+    (`"until": "2026-12-31"`, `"until": "2027-01-01"`, "Lee has two posts on 2027-01-01"),
+    (`"reports_to": "Fay"`, `"reports_to": "Faye"`, "Ivan reports to Faye, who isn't listed"),
+    (
+      `"reports_to": "Sam"`,
+      `"reports_to": "Rae"`,
+      "the reporting line above Rae is a loop on 2025-05-01",
+    ),
+    (`"person": "Fay"`, `"person": "Faye"`, "Sam stands in for Faye, who isn't listed"),
+    (`"person": "Fay"`, `"person": "Sam"`, "Sam is their own stand-in"),
+    (`["Board",`, `["sales", "Board",`, "the department Sales is listed twice"),
+  )
+
+  company = demo_company.replace(right, wrong)
+  expect check(company, demo_contract, demo_day) == refusal("company.json: {message}")
+}
+
+test "a period away needs both of its days, in order" with scenarios {
+  backward = `"people.*.away[0], line 6": ends before it starts`
+  (period, message) = each(
+    (`{"from": "2020-01-02", "until": "2020-01-01"}`, backward),
+    (`{"from": "2027-01-15", "until": "2027-01-04"}`, backward),  // Today is between the two.
+    (`{"from": "2027-01-04"}`, `"people.*.away[0].until, line 6": is needed`),
+    (`{"until": "2027-01-04"}`, `"people.*.away[0].from, line 6": is needed`),
+  )
+
+  company = with_away([("Fay", period)], demo_company)
+  expect check(company, demo_contract, demo_day) == refusal("company.json: {message}")
+}
+
+test "a rule whose last category was removed is refused, and doesn't cover goods" with scenarios {
+  company = `
+    {"departments": ["Sales"],
+    "categories": ["goods", "software"],
+    "people": {
+      "Rae": {"posts": [{"from": "2020-01-01", "department": "Sales"}]},
+      "Sam": {"posts": [{"from": "2020-01-01", "department": "Sales", "roles": ["manager"]}]}
+    },
+    "rules": [{"name": "Software", "categories": [], "any_of": [{"all_of": [{"role": "manager"}]}]}]}
+    `
+
+  fields = `"costs": {"first_term": 3000000}, "approvals": [{"signer": "Sam", "day": "2027-01-05"}]`
+  expected = refusal(`company.json: "rules[0].categories": can't be empty`)
+  expect check(company, contract_for("goods", fields)) == expected
+}
+
+test "a rule with no departments is refused, though it wouldn't apply" with scenarios {
+  company = demo_company.replace(`"is_extra": true`, `"is_extra": true, "departments": []`)
+  fields =
+    `"costs": {"first_term": 3000000}, "approvals": [{"signer": "Dora", "day": "2027-01-05"}]`
+  expected = refusal(`company.json: "rules[2].departments": can't be empty`)
+  expect check(company, contract_for("goods", fields)) == expected
+}
+
+test "a wrong contract is refused" with scenarios {
+  (right, wrong, message) = each(
+    (`"Lee"`, `"Leigh"`, "the company lists no person called Leigh"),
+    (`"times": 2`, `"times": 2000`, "the contract's value is too large to work out"),
+    (
+      `"renewals"`,
+      `"renewal"`,
+      `"costs": line 8: renewal isn't allowed here. Did you mean renewals?`,
+    ),
+    ("18000", "-1", `"costs.first_term": must be at least 0`),
+    ("18000", "0.001", `"costs.first_term": must have at most 2 digits after the point`),
+    ("2026-12-30", "2026-02-30", `"approvals[1].day": must be a date, such as 2026-01-02`),
+  )
+
+  contract = demo_contract.replace(right, wrong)
+  expect check(demo_company, contract, demo_day) == refusal("contract.json: {message}")
+}
+
+// If the second one won, Rae could approve her own contract.
+test "a contract can't name its requester twice" with scenarios {
+  contract = demo_contract.replace(`"costs"`, `"requester": "Ivan", "costs"`)
+  expect check(demo_company, contract, demo_day)
+    == refusal(`contract.json: "requester": appears twice`)
+}
+
+test "amendments that are out of order are refused" with scenarios {
+  expect check(demo_company, amended([made_cheap, made_endless]), demo_day)
+    == refusal("contract.json: the amendment of 2027-01-02 isn't later than the one before it")
+}
+
+test "two amendments on one day are refused" with scenarios {
+  fields = `
+    "costs": {"first_term": 60000},
+    "amendments": [
+      {"day": "2027-01-06", "requester": "Rae", "costs": {"first_term": 61000}},
+      {"day": "2027-01-06", "requester": "Rae", "costs": {"first_term": 62000}}
+    ],
+    "approvals": [
+      {"signer": "Dora", "day": "2027-01-04"}
+    ]
+    `
+
+  message = "contract.json: the amendment of 2027-01-06 isn't later than the one before it"
+  expect check(tolerant_company, contract_for("goods", fields)) == refusal(message)
 }
