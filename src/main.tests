@@ -26,6 +26,27 @@ fn contract_for(category: Str, fields: Str) -> Text {
   `{"department": "Sales", "requester": "Rae", ` + "\"category\": \"{category}\", {fields}}"
 }
 
+// A company that buys goods, with these entries in its people and its rules.
+fn company_with(people: Str, rules: Str) -> Text {
+  lists = `"departments": ["Board", "Finance", "Legal", "Sales"], "categories": ["goods"]`
+  "\{{lists}, \"people\": \{{people}}, \"rules\": [{rules}]}"
+}
+
+const large_purchase_needs = """
+  Value: 60,000.00
+
+  Large purchases: not met. It needs one of:
+    director
+    2 x manager, from separate departments
+  """
+
+// The result when nobody has signed. `needs` is the report from the value to the last rule.
+fn suggesting(groups: [Str], needs: Str = large_purchase_needs) -> CommandResult {
+  heading = "Any one of these groups could complete the approval by signing today:"
+  lines = groups.map(group => "  {group}\n").join("")
+  CommandResult { exit_code: 1, stdout: "incomplete\n{needs}\n\n{heading}\n{lines}" }
+}
+
 // **The report**
 
 test "an incomplete contract gets its needs and its groups" with scenarios {
@@ -100,6 +121,176 @@ test "the report says where a place has to be filled from" with scenarios {
   company = demo_company.replace(`{"department": "Legal"}`, scope)
   report = check(company, demo_contract, demo_day).stdout
   expect report.contains("Legal review: not met. It needs one of:\n  counsel {words}\n")
+}
+
+test "rounding a renewal up can pass a limit, and a director's last day counts" with scenarios {
+  people = `
+    "Rae": {"posts": [{"from": "2020-01-01", "department": "Sales", "reports_to": "Sam"}]},
+    "Sam": {"posts": [{"from": "2020-01-01", "department": "Sales", "roles": ["manager"], "reports_to": "Dora"}]},
+    "Dora": {"posts": [{"from": "2020-01-01", "until": "2026-12-31", "department": "Board", "roles": ["director"]}]}
+    `
+
+  rules = `
+    {"name": "Small", "up_to": 2125.21, "any_of": [{"all_of": [{"role": "manager"}]}]},
+    {"name": "Large", "over": 2125.21, "any_of": [{"all_of": [{"role": "director", "from": "above_requester"}]}]}
+    `
+
+  fields = `
+    "costs": {"one_off": 100, "first_term": 1000,
+      "renewals": {"price": 333.33, "increase_percent": 2.5, "times": 3}},
+    "approvals": [{"signer": "Sam", "day": "2026-12-30"}, {"signer": "Dora", "day": "2026-12-31"}]
+    `
+
+  stdout = """
+    authorized
+    Value: 2,125.22
+
+    Large: met
+      Dora as director (Board) on 2026-12-31
+
+    Not counted:
+      Sam on 2026-12-30: had no authority over this contract that day
+
+    """
+
+  expect check(company_with(people, rules), contract_for("goods", fields))
+    == CommandResult { exit_code: 0, stdout }
+}
+
+test "an extra rule is shown as met, though no other rule covers the contract" with scenarios {
+  people = `
+    "Rae": {"posts": [{"from": "2020-01-01", "department": "Sales"}]},
+    "Dora": {"posts": [{"from": "2020-01-01", "department": "Board", "roles": ["director"]}]},
+    "Lee": {"posts": [{"from": "2020-01-01", "department": "Legal", "roles": ["counsel"]}]}
+    `
+
+  rules = `
+    {"name": "Purchases", "up_to": 100000, "any_of": [{"all_of": [{"role": "director"}]}]},
+    {"name": "Legal review", "is_extra": true, "any_of": [{"all_of": [{"role": "counsel"}]}]}
+    `
+
+  fields = `
+    "costs": {"first_term": 100000.01},
+    "approvals": [{"signer": "Dora", "day": "2027-01-05"}, {"signer": "Lee", "day": "2027-01-05"}]
+    `
+
+  stdout = """
+    incomplete
+    Value: 100,000.01
+
+    Legal review: met
+      Lee as counsel (Legal) on 2027-01-05
+
+    Not counted:
+      Dora on 2027-01-05: had no authority over this contract that day
+
+    No rule gives anyone authority over this contract.
+
+    """
+
+  expect check(company_with(people, rules), contract_for("goods", fields))
+    == CommandResult { exit_code: 1, stdout }
+}
+
+test "a stand-in who signs twice is one manager, and the other has left" with scenarios {
+  people = `
+    "Rae": {"posts": [{"from": "2020-01-01", "department": "Finance", "roles": ["manager"]}]},
+    "Fay": {"posts": [{"from": "2020-01-01", "until": "2027-01-06", "department": "Finance", "roles": ["manager"]}]},
+    "Sam": {"posts": [{"from": "2020-01-01", "department": "Sales", "roles": ["manager"]}],
+      "stands_in_for": [{"person": "Fay", "from": "2027-01-04", "until": "2027-01-15"}]}
+    `
+
+  rules = `
+    {"name": "Large", "any_of": [{"all_of": [{"role": "manager", "count": 2}], "separate_departments": true}]}
+    `
+
+  fields = `
+    "costs": {"first_term": 50000},
+    "approvals": [
+      {"signer": "Sam", "day": "2027-01-04"},
+      {"signer": "Sam", "day": "2027-01-05"},
+      {"signer": "Rae", "day": "2027-01-05"},
+      {"signer": "Fay", "day": "2027-01-08"}
+    ]
+    `
+
+  stdout = """
+    incomplete
+    Value: 50,000.00
+
+    Large: not met. It needs one of:
+      2 x manager, from separate departments
+
+    Not counted:
+      Rae on 2027-01-05: requested the contract
+      Fay on 2027-01-08: that day hasn't come yet
+
+    No group could complete the approval today.
+
+    """
+
+  expect check(company_with(people, rules), contract_for("goods", fields))
+    == CommandResult { exit_code: 1, stdout }
+}
+
+test "the first signer takes the place that only they suit, and free renewals add nothing"
+    with scenarios {
+  people = `
+    "Rae": {"posts": [{"from": "2020-01-01", "department": "Sales"}]},
+    "Ann": {"posts": [{"from": "2020-01-01", "department": "Sales", "roles": ["manager", "buyer"]}]},
+    "Bob": {"posts": [{"from": "2020-01-01", "department": "Finance", "roles": ["manager", "buyer"]}]}
+    `
+
+  rules = `
+    {"name": "Joint", "up_to": 500,
+      "any_of": [{"all_of": [{"role": "manager"}, {"role": "buyer", "from": "contract_department"}]}]}
+    `
+
+  fields = `
+    "costs": {"first_term": 500, "renewals": {"price": 0, "increase_percent": 5}},
+    "approvals": [{"signer": "Ann", "day": "2027-01-04"}, {"signer": "Bob", "day": "2027-01-05"}]
+    `
+
+  stdout = """
+    authorized
+    Value: 500.00
+
+    Joint: met
+      Bob as manager (Finance) on 2027-01-05
+      Ann as buyer (Sales) on 2027-01-04
+
+    """
+
+  expect check(company_with(people, rules), contract_for("goods", fields))
+    == CommandResult { exit_code: 0, stdout }
+}
+
+test "a list that's cut short shows a director before the pair of an earlier way" with scenarios {
+  people = `
+    "Rae": {"posts": [{"from": "2020-01-01", "department": "Sales"}]},
+    "Fay": {"posts": [{"from": "2020-01-01", "department": "Finance", "roles": ["manager"]}]},
+    "Sam": {"posts": [{"from": "2020-01-01", "department": "Sales", "roles": ["manager"]}]},
+    "Zoe": {"posts": [{"from": "2020-01-01", "department": "Board", "roles": ["director"]}]}
+    `
+
+  rules = `
+    {"name": "Large", "any_of": [
+      {"all_of": [{"role": "manager", "count": 2}], "separate_departments": true},
+      {"all_of": [{"role": "director"}]}
+    ]}
+    `
+
+  needs = """
+    Value: 50,000.00
+
+    Large: not met. It needs one of:
+      2 x manager, from separate departments
+      director
+    """
+
+  contract = contract_for("goods", `"costs": {"first_term": 50000}`)
+  expect check(company_with(people, rules), contract, options: "--groups 1")
+    == suggesting(["Zoe", "(and other groups)"], needs)
 }
 
 // **Amendments**
@@ -386,21 +577,6 @@ const large_costs = `"costs": {"first_term": 60000}`
 
 fn large_purchase() -> Text { contract_for("goods", large_costs) }
 
-const large_purchase_needs = """
-  Value: 60,000.00
-
-  Large purchases: not met. It needs one of:
-    director
-    2 x manager, from separate departments
-  """
-
-// The result when nobody has signed. `needs` is the report from the value to the last rule.
-fn suggesting(groups: [Str], needs: Str = large_purchase_needs) -> CommandResult {
-  heading = "Any one of these groups could complete the approval by signing today:"
-  lines = groups.map(group => "  {group}\n").join("")
-  CommandResult { exit_code: 1, stdout: "incomplete\n{needs}\n\n{heading}\n{lines}" }
-}
-
 test "on someone's last day away, their stand-in is suggested and they aren't" with scenarios {
   company = with_away([("Fay", `{"from": "2027-01-04", "until": "2027-01-15"}`)])
   expect check(company, large_purchase(), "2027-01-15") == suggesting(["Dora", "Ivan + Sam"])
@@ -555,6 +731,21 @@ test "one group may have more people away than another" with scenarios {
     == suggesting(groups, two_directors_needs)
 }
 
+// As printed, "Kim #2 (away)" would come before "Kim (away)".
+test "the mark plays no part in the order of the groups" with scenarios {
+  people = `
+    "Rae": {"posts": [{"from": "2020-01-01", "department": "Sales"}]},
+    "Kim #2": {"posts": [{"from": "2020-01-01", "department": "Legal", "roles": ["counsel"]}]},
+    "Kim": {"posts": [{"from": "2020-01-01", "department": "Legal", "roles": ["counsel"]}]}
+    `
+
+  rules = `{"name": "Review", "any_of": [{"all_of": [{"role": "counsel"}]}]}`
+  company = with_away([("Kim #2", away_today), ("Kim", away_today)], company_with(people, rules))
+  needs = "Value: 1,000.00\n\nReview: not met. It needs one of:\n  counsel"
+  expect check(company, contract_for("goods", `"costs": {"first_term": 1000}`))
+    == suggesting(["Kim (away)", "Kim #2 (away)"], needs)
+}
+
 // **Refusals**
 
 fn refusal(message: Str) -> CommandResult {
@@ -584,6 +775,23 @@ test "records that disagree are refused, and the message says who to look at" wi
 
   company = demo_company.replace(right, wrong)
   expect check(company, demo_contract, demo_day) == refusal("company.json: {message}")
+}
+
+const signed_by_sam =
+  `"costs": {"first_term": 1000}, "approvals": [{"signer": "Sam", "day": "2027-01-05"}]`
+
+test "a loop in the reporting lines is refused, though it ended years ago" with scenarios {
+  people = `
+    "Rae": {"posts": [{"from": "2020-01-01", "department": "Sales"}]},
+    "Sam": {"posts": [{"from": "2020-01-01", "department": "Sales", "roles": ["manager"], "reports_to": "Fay"}]},
+    "Fay": {"posts": [
+      {"from": "2020-01-01", "until": "2020-12-31", "department": "Finance", "roles": ["manager"], "reports_to": "Sam"}
+    ]}
+    `
+
+  rules = `{"name": "Any", "any_of": [{"all_of": [{"role": "manager"}]}]}`
+  expect check(company_with(people, rules), contract_for("goods", signed_by_sam))
+    == refusal("company.json: the reporting line above Sam is a loop on 2020-01-01")
 }
 
 test "a period away needs both of its days, in order" with scenarios {
@@ -621,6 +829,17 @@ test "a rule with no departments is refused, though it wouldn't apply" with scen
     `"costs": {"first_term": 3000000}, "approvals": [{"signer": "Dora", "day": "2027-01-05"}]`
   expected = refusal(`company.json: "rules[2].departments": can't be empty`)
   expect check(company, contract_for("goods", fields)) == expected
+}
+
+test "a rule whose departments are null is refused" with scenarios {
+  people = `
+    "Rae": {"posts": [{"from": "2020-01-01", "department": "Sales"}]},
+    "Sam": {"posts": [{"from": "2020-01-01", "department": "Sales", "roles": ["manager"]}]}
+    `
+
+  rules = `{"name": "Any", "departments": null, "any_of": [{"all_of": [{"role": "manager"}]}]}`
+  expect check(company_with(people, rules), contract_for("goods", signed_by_sam))
+    == refusal("company.json: \"rules[0]\": `departments` can't be null")
 }
 
 test "a wrong contract is refused" with scenarios {
