@@ -37,15 +37,7 @@ fn Search.completed_by_those_in(self, start: Group) -> Group? {
   for index, need in @needs {
     invariant every met in @needs[..index] { is_met_with(@case, met.rule, @signed, group, @today) }
 
-    if @meets(need, group) { continue }
-    best = try @fewest_newcomers(need, group, bounds)
-    prove every met in @needs[..index] {
-      is_met_with(@case, met.rule, @signed, group + best, @today)
-    } by {
-      more_signers_meet_it(@case, met.rule, @signed, group, group + best, @today)
-    }
-
-    group.extend(best)
+    if not @meets(need, group) and @recruit(edit group, index, bounds) is none { return none }
   }
 
   group

@@ -23,36 +23,12 @@ fn Search.propose(self, bounds: Bounds) -> Group? {
   if not bounds.kept.all(name => @may_ask(name, bounds)) { return none }
 
   var group = List<Name>(), open: OpenPools = []
-  for index, need in @needs {
+  for index in 0..@needs.size {
     invariant every met in @needs[..index] { is_met_with(@case, met.rule, @signed, group, @today) }
     invariant open.size == index
       and every done, indexes in open { lists_open_pools(self, bounds, done, indexes) }
 
-    var choices = List<List<Name>>(), indexes = List<Size>()
-    for at, pool in need.pools {
-      invariant choices.size == indexes.size and every each in indexes { each < at }
-      invariant every earlier in 0..at {
-        indexes.has(earlier) or is_closed(self, bounds, index, earlier)
-      }
-
-      invariant every people in choices {
-        is_met_with(@case, need.rule, @signed, group + people, @today)
-      }
-
-      if bounds.pins.get(index) is some(pin) and pin != at { continue }
-      choices.push(@newcomers(need.rule, pool, group, bounds) else continue)
-      indexes.push(at)
-    }
-
-    best = try choices.min_by(people => @cost_of(people))
-    prove every met in @needs[..index] {
-      is_met_with(@case, met.rule, @signed, group + best, @today)
-    } by {
-      more_signers_meet_it(@case, met.rule, @signed, group, group + best, @today)
-    }
-
-    group.extend(best)
-    open.push(indexes)
+    open.push(try @recruit(edit group, index, bounds))
   }
 
   for member in bounds.kept {
@@ -62,26 +38,37 @@ fn Search.propose(self, bounds: Bounds) -> Group? {
   @trimmed(@with_absentees_replaced(group))
 }
 
-// Returns who would have to sign, besides `group`, to meet the need in its cheapest way.
-fn Search.fewest_newcomers(self, need: Need, group: [Name], bounds: Bounds) -> List<Name>? {
-  proved require is_stocked(@case, @signed, @today, need)
-  claim if result is some(people) { is_allowed(self, people, bounds) }
-  claim if result is some(people) {
-    is_met_with(@case, need.rule, @signed, group + people, @today)
+// Adds to the group whoever would have to sign to meet one need in its cheapest way. Returns the
+// indexes of that need's open pools, or none if no pool is open.
+fn Search.recruit(self, edit group: Group, index: Size, bounds: Bounds) -> List<Size>? {
+  proved require index < @needs.size
+  claim every name in group { (old group).has(name) or @may_ask(name, bounds) }
+  claim every met in @needs {
+    if is_met_with(@case, met.rule, @signed, old group, @today) {
+      is_met_with(@case, met.rule, @signed, group, @today)
+    }
   }
 
-  claim if result is none {
+  claim if result is some(open) {
+    is_met_with(@case, @needs[index].rule, @signed, group, @today)
+      and lists_open_pools(self, bounds, index, open)
+  }
+
+  claim if result is none { lists_open_pools(self, bounds, index, []) }
+  claim if result is none and bounds.pins.is_empty() {
     every other: Group {
       if is_allowed(self, other, bounds) {
-        not is_met_with(@case, need.rule, @signed, other, @today)
+        not is_met_with(@case, @needs[index].rule, @signed, other, @today)
       }
     }
   }
 
-  var choices = List<List<Name>>()
+  need = @needs[index]
+  var choices = List<List<Name>>(), open = List<Size>()
   for at, pool in need.pools {
-    invariant if choices.is_empty() {
-      every earlier in need.pools[..at] { is_ruled_out(self, earlier, bounds) }
+    invariant choices.size == open.size and every each in open { each < at }
+    invariant every earlier in 0..at {
+      open.has(earlier) or is_closed(self, bounds, index, earlier)
     }
 
     invariant every people in choices { is_allowed(self, people, bounds) }
@@ -89,18 +76,30 @@ fn Search.fewest_newcomers(self, need: Need, group: [Name], bounds: Bounds) -> L
       is_met_with(@case, need.rule, @signed, group + people, @today)
     }
 
+    if bounds.pins.get(index) is some(pin) and pin != at { continue }
     choices.push(@newcomers(need.rule, pool, group, bounds) else continue)
+    open.push(at)
   }
 
   prove every other: Group {
-    if choices.is_empty() and is_allowed(self, other, bounds) {
+    if choices.is_empty() and bounds.pins.is_empty() and is_allowed(self, other, bounds) {
       not is_met_with(@case, need.rule, @signed, other, @today)
     }
   } by {
     met_by_a_pool(self, need, other)
   }
 
-  choices.min_by(people => @cost_of(people))
+  best = try choices.min_by(people => @cost_of(people))
+  prove every met in @needs {
+    if is_met_with(@case, met.rule, @signed, group, @today) {
+      is_met_with(@case, met.rule, @signed, group + best, @today)
+    }
+  } by {
+    more_signers_meet_it(@case, met.rule, @signed, group, group + best, @today)
+  }
+
+  group.extend(best)
+  open
 }
 
 // Returns who would have to sign, besides `group`, to fill the pool's places.

@@ -24,7 +24,7 @@ fn Search.is_spare(self, member: Name, bounds: Bounds, open: OpenPools) -> Bool 
   for index, need in @needs {
     has_use = open[index].any(at => need.pools[at].helpers.has(member))
     proof no_use_can_spare(self, member, bounds, index, open[index])
-    if has_use and not @is_met_anyway(need, member, bounds, open) { return false }
+    if has_use and not @is_met_anyway(index, member, bounds, open) { return false }
   }
 
   proof spare_member_no_group(self, member, bounds)
@@ -33,13 +33,13 @@ fn Search.is_spare(self, member: Name, bounds: Bounds, open: OpenPools) -> Bool 
 
 // Whether there's a need such that, whichever of its open pools is used, that pool's core and those
 // who are kept could do without the member for `need`.
-fn Search.is_met_anyway(self, need: Need, member: Name, bounds: Bounds, open: OpenPools) -> Bool {
-  proved require are_open(self, bounds, open) and is_stocked(@case, @signed, @today, need)
-  claim if result { can_spare(self, need, member, bounds) }
+fn Search.is_met_anyway(self, index: Size, member: Name, bounds: Bounds, open: OpenPools) -> Bool {
+  proved require index < @needs.size and are_open(self, bounds, open)
+  claim if result { can_spare(self, @needs[index], member, bounds) }
 
-  for index, other in @needs {
-    if open[index].all(at => @can_do_without(member, need, bounds.kept, other.pools[at].core)) {
-      proof cores_can_spare(self, need, member, bounds, index, open[index])
+  for other, need in @needs {
+    if open[other].all(at => @can_do_without(member, index, bounds.kept, need.pools[at].core)) {
+      proof cores_can_spare(self, @needs[index], member, bounds, other, open[other])
       return true
     }
   }
@@ -49,17 +49,18 @@ fn Search.is_met_anyway(self, need: Need, member: Name, bounds: Bounds, open: Op
 
 // Whether the rest of these people would meet the need, with the help of those who are in if the
 // member is away.
-fn Search.can_do_without(self, member: Name, need: Need, kept: [Name], core: [Name]) -> Bool {
-  proved require is_stocked(@case, @signed, @today, need)
-  claim if result { is_spare_among(self, need, member, kept + core) }
+fn Search.can_do_without(self, member: Name, index: Size, kept: [Name], core: [Name]) -> Bool {
+  proved require index < @needs.size
+  claim if result { is_spare_among(self, @needs[index], member, kept + core) }
 
   people = kept + core
-  others = people.filter(name => name != member)
-  if @meets(need, others) { return true }
+  var others = people.filter(name => name != member)
+  if @meets(@needs[index], others) { return true }
 
   if not @away.has(member) { return false }
-  helpers = @fewest_newcomers(need, others, Bounds { invited: others }) else return false
-  proof met_by_others_left(self, need, member, people, others + helpers)
+  bounds = Bounds { invited: others }
+  if @recruit(edit others, index, bounds) is none { return false }
+  proof met_by_others_left(self, @needs[index], member, people, others)
   true
 }
 
