@@ -35,7 +35,7 @@ fn Search.completed_by_those_in(self, start: Group) -> Group? {
   bounds = Bounds { invited: start }
   var group = copy start
   for index, need in @needs {
-    invariant every met in @needs[..index] { is_met_with(@case, met.rule, @signed, group, @today) }
+    invariant every met in @needs[..index] { is_met(self, met, group) }
 
     if not @meets(need, group) and @recruit(edit group, index, bounds) is none { return none }
   }

@@ -24,7 +24,7 @@ fn Search.propose(self, bounds: Bounds) -> Group? {
 
   var group = List<Name>(), open: OpenPools = []
   for index in 0..@needs.size {
-    invariant every met in @needs[..index] { is_met_with(@case, met.rule, @signed, group, @today) }
+    invariant every met in @needs[..index] { is_met(self, met, group) }
     invariant open.size == index
       and every done, indexes in open { lists_open_pools(self, bounds, done, indexes) }
 
@@ -44,22 +44,17 @@ fn Search.recruit(self, edit group: Group, index: Size, bounds: Bounds) -> List<
   proved require index < @needs.size
   claim every name in group { (old group).has(name) or @may_ask(name, bounds) }
   claim every met in @needs {
-    if is_met_with(@case, met.rule, @signed, old group, @today) {
-      is_met_with(@case, met.rule, @signed, group, @today)
-    }
+    if is_met(self, met, old group) { is_met(self, met, group) }
   }
 
   claim if result is some(open) {
-    is_met_with(@case, @needs[index].rule, @signed, group, @today)
-      and lists_open_pools(self, bounds, index, open)
+    is_met(self, @needs[index], group) and lists_open_pools(self, bounds, index, open)
   }
 
   claim if result is none { lists_open_pools(self, bounds, index, []) }
   claim if result is none and bounds.pins.is_empty() {
     every other: Group {
-      if is_allowed(self, other, bounds) {
-        not is_met_with(@case, @needs[index].rule, @signed, other, @today)
-      }
+      if is_allowed(self, other, bounds) { not is_met(self, @needs[index], other) }
     }
   }
 
@@ -72,9 +67,7 @@ fn Search.recruit(self, edit group: Group, index: Size, bounds: Bounds) -> List<
     }
 
     invariant every people in choices { is_allowed(self, people, bounds) }
-    invariant every people in choices {
-      is_met_with(@case, need.rule, @signed, group + people, @today)
-    }
+    invariant every people in choices { is_met(self, need, group + people) }
 
     if bounds.pins.get(index) is some(pin) and pin != at { continue }
     choices.push(@newcomers(need.rule, pool, group, bounds) else continue)
@@ -83,7 +76,7 @@ fn Search.recruit(self, edit group: Group, index: Size, bounds: Bounds) -> List<
 
   prove every other: Group {
     if choices.is_empty() and bounds.pins.is_empty() and is_allowed(self, other, bounds) {
-      not is_met_with(@case, need.rule, @signed, other, @today)
+      not is_met(self, need, other)
     }
   } by {
     met_by_a_pool(self, need, other)
@@ -91,9 +84,7 @@ fn Search.recruit(self, edit group: Group, index: Size, bounds: Bounds) -> List<
 
   best = try choices.min_by(people => @cost_of(people))
   prove every met in @needs {
-    if is_met_with(@case, met.rule, @signed, group, @today) {
-      is_met_with(@case, met.rule, @signed, group + best, @today)
-    }
+    if is_met(self, met, group) { is_met(self, met, group + best) }
   } by {
     more_signers_meet_it(@case, met.rule, @signed, group, group + best, @today)
   }

@@ -74,19 +74,15 @@ spec fn all_left(search: Search, group: [Name], member: Name) -> [Name] {
   search.case.staff.people.keys().filter(name => is_left(search, group, member, name))
 }
 
+spec fn is_met_without(search: Search, need: Need, group: [Name], member: Name) -> Bool {
+  is_met(search, need, all_left(search, group, member))
+}
+
 // Any group that has these people could do without the member for this need.
 spec fn is_spare_among(search: Search, need: Need, member: Name, people: [Name]) -> Bool {
   opaque
   every group: Group {
-    if is_within(people, group) {
-      is_met_with(
-        search.case,
-        need.rule,
-        search.signed,
-        all_left(search, group, member),
-        search.today,
-      )
-    }
+    if is_within(people, group) { is_met_without(search, need, group, member) }
   }
 }
 
@@ -94,14 +90,6 @@ spec fn is_spare_among(search: Search, need: Need, member: Name, people: [Name])
 spec fn can_spare(search: Search, need: Need, member: Name, bounds: Bounds) -> Bool {
   opaque
   every group: Group {
-    if is_in_bounds(search, group, bounds) {
-      is_met_with(
-        search.case,
-        need.rule,
-        search.signed,
-        all_left(search, group, member),
-        search.today,
-      )
-    }
+    if is_in_bounds(search, group, bounds) { is_met_without(search, need, group, member) }
   }
 }

@@ -53,7 +53,7 @@ pub fn approvals_by(group: [Name], day: Date) -> List<Approval> {
 }
 
 fn Search.meets(self, need: Need, group: [Name]) -> Bool {
-  claim result == is_met_with(@case, need.rule, @signed, group, @today)
+  claim result == is_met(self, need, group)
 
   judging.meet(@case, need.rule, @signed + approvals_by(group, @today)) is not none
 }
@@ -64,11 +64,13 @@ fn Search.is_enough(self, group: [Name]) -> Bool {
   @needs.all(need => @meets(need, group))
 }
 
+spec fn is_met(search: Search, need: Need, group: [Name]) -> Bool {
+  is_met_with(search.case, need.rule, search.signed, group, search.today)
+}
+
 spec fn suffices(search: Search, group: [Name]) -> Bool {
   opaque
-  every need in search.needs {
-    is_met_with(search.case, need.rule, search.signed, group, search.today)
-  }
+  every need in search.needs { is_met(search, need, group) }
 }
 
 spec fn all_but(group: [Name], member: Name) -> [Name] { group.filter(name => name != member) }

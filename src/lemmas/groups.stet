@@ -32,9 +32,7 @@ proof fn more_signers_suffice(search: Search, fewer: [Name], more: [Name]) {
   claim if suffices(search, fewer) { suffices(search, more) }
 
   if suffices(search, fewer) {
-    prove every need in search.needs {
-      is_met_with(search.case, need.rule, search.signed, more, search.today)
-    } by {
+    prove every need in search.needs { is_met(search, need, more) } by {
       more_signers_meet_it(search.case, need.rule, search.signed, fewer, more, search.today)
     }
   }
@@ -73,8 +71,7 @@ proof fn no_smaller_part_suffices(search: Search, part: [Name], group: [Name]) {
 
 proof fn met_by_a_pool(search: Search, need: Need, group: [Name]) {
   require is_stocked(search.case, search.signed, search.today, need)
-  claim is_met_with(search.case, need.rule, search.signed, group, search.today)
-    == any pool in need.pools { serves(pool, group) }
+  claim is_met(search, need, group) == any pool in need.pools { serves(pool, group) }
 
   approvals = after_signing(search.signed, group, search.today)
 
@@ -137,19 +134,11 @@ proof fn met_by_others_left(
   others: [Name],
 ) {
   require every name in others { is_left(search, people, member, name) }
-  require is_met_with(search.case, need.rule, search.signed, others, search.today)
+  require is_met(search, need, others)
   claim is_spare_among(search, need, member, people)
 
   prove every group: Group {
-    if is_within(people, group) {
-      is_met_with(
-        search.case,
-        need.rule,
-        search.signed,
-        all_left(search, group, member),
-        search.today,
-      )
-    }
+    if is_within(people, group) { is_met_without(search, need, group, member) }
   } by {
     left = all_left(search, group, member)
     more_signers_meet_it(search.case, need.rule, search.signed, others, left, search.today)
@@ -166,15 +155,7 @@ proof fn no_use_can_spare(search: Search, member: Name, bounds: Bounds, index: S
   need = search.needs[index]
   if not (any at in open { need.pools[at].helpers.has(member) }) {
     prove every group: Group {
-      if is_in_bounds(search, group, bounds) {
-        is_met_with(
-          search.case,
-          need.rule,
-          search.signed,
-          all_left(search, group, member),
-          search.today,
-        )
-      }
+      if is_in_bounds(search, group, bounds) { is_met_without(search, need, group, member) }
     } by {
       serves_an_open_pool(search, group, bounds, index, open)
       prove every at in open {
@@ -207,15 +188,7 @@ proof fn cores_can_spare(
 
   pools = search.needs[index].pools
   prove every group: Group {
-    if is_in_bounds(search, group, bounds) {
-      is_met_with(
-        search.case,
-        need.rule,
-        search.signed,
-        all_left(search, group, member),
-        search.today,
-      )
-    }
+    if is_in_bounds(search, group, bounds) { is_met_without(search, need, group, member) }
   } by {
     if open.first_where(at => serves(pools[at], group)) is some(at) {
       core_is_within(pools[at], group)
