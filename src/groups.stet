@@ -93,7 +93,7 @@ pub fn suggest(
       == asks_only_needed(case, unmet_rules(findings), signed, group, today, away)
   }
 
-  proof minimal_groups_stand_for_all(search)
+  proof suggestible_groups_stand_for_all(search)
   bounds = Bounds {}
   prove every group: Group {
     if suffices(search, group) { is_in_bounds(search, group, bounds) }
@@ -108,12 +108,12 @@ pub fn suggest(
   var branches: List<Branch> = [Branch { group: first, bounds }]
   var found = Set<Group>(), has_more = false
   while not has_more and next_branch(branches, found) is some(index) {
-    invariant every branch in branches { is_minimal(search, branch.group) }
-    invariant every group in found { is_minimal(search, group) }
+    invariant every branch in branches { is_suggestible(search, branch.group) }
+    invariant every group in found { is_suggestible(search, group) }
 
-    // Each group with no spare member has been found, or lies in a branch that's still open.
+    // Each group that may be suggested has been found, or lies in a branch that's still open.
     invariant every other: Group {
-      if is_minimal(search, other) and not has_more {
+      if is_suggestible(search, other) and not has_more {
         (any group in found { is_within(group, other) }) or lead_to(search, branches, other)
       }
     }
@@ -140,9 +140,9 @@ pub fn suggest(
   groups = found.keys().sorted_by(group => (group.size, group))
 
   prove every other: Group {
-    if has_minimal_part(search, other) and not has_more { includes_one_of(other, groups) }
+    if has_suggestible_part(search, other) and not has_more { includes_one_of(other, groups) }
   } by {
-    minimal_groups_are_all_it_takes(search, groups, other)
+    suggestible_groups_are_all_it_takes(search, groups, other)
   }
 
   Suggestions { groups, has_more, away: away_among(groups, away) }

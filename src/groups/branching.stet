@@ -42,8 +42,8 @@ fn Search.cost_to_split(self, group: Group) -> Int {
 }
 
 fn Search.split(self, branch: Branch) -> List<Branch> {
-  proved require is_minimal(self, branch.group)
-  claim every child in result { is_minimal(self, child.group) }
+  proved require is_suggestible(self, branch.group)
+  claim every child in result { is_suggestible(self, child.group) }
   claim every other: Group {
     if is_sought(self, other, branch.bounds) {
       is_within(branch.group, other) or lead_to(self, result, other)
@@ -86,8 +86,8 @@ fn Search.need_to_pin(self, pins: Pins) -> Size? {
 // The members who are away go first. A group that keeps them all can't need anyone else who's away,
 // so nobody else who's away is asked to replace a member who's in.
 fn Search.leave_out_of(self, group: Group, bounds: Bounds) -> List<Branch> {
-  proved require is_minimal(self, group)
-  claim every child in result { is_minimal(self, child.group) }
+  proved require is_suggestible(self, group)
+  claim every child in result { is_suggestible(self, child.group) }
   claim every other: Group {
     if is_sought(self, other, bounds) { is_within(group, other) or lead_to(self, result, other) }
   }
@@ -107,7 +107,7 @@ fn Search.leave_out_of(self, group: Group, bounds: Bounds) -> List<Branch> {
 }
 
 fn Search.leave_out_each(self, members: [Name], bounds: Bounds) -> List<Branch> {
-  claim every child in result { is_minimal(self, child.group) }
+  claim every child in result { is_suggestible(self, child.group) }
   claim every other: Group {
     if is_sought(self, other, bounds) { is_within(members, other) or lead_to(self, result, other) }
   }
@@ -157,7 +157,7 @@ spec fn is_in_bounds(search: Search, group: [Name], bounds: Bounds) -> Bool {
 // The group is one that a branch with these bounds has to lead to.
 spec fn is_sought(search: Search, group: [Name], bounds: Bounds) -> Bool {
   opaque
-  is_minimal(search, group) and is_in_bounds(search, group, bounds)
+  is_suggestible(search, group) and is_in_bounds(search, group, bounds)
 }
 
 spec fn lead_to(search: Search, branches: [Branch], group: [Name]) -> Bool {

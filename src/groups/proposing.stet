@@ -11,7 +11,7 @@ type OpenPools = List<List<Size>>
 //
 // Returns none if there's no such group, or none could have a use for all who are kept.
 fn Search.propose(self, bounds: Bounds) -> Group? {
-  claim if result is some(group) { is_minimal(self, group) }
+  claim if result is some(group) { is_suggestible(self, group) }
   claim if result is none {
     every other: Group { not is_sought(self, other, bounds) }
   }
@@ -32,7 +32,7 @@ fn Search.propose(self, bounds: Bounds) -> Group? {
   }
 
   for member in bounds.kept {
-    if @has_lost_a_use(member, open) and @is_spare(member, bounds, open) { return none }
+    if @has_lost_a_use(member, open) and @is_kept_in_vain(member, bounds, open) { return none }
   }
 
   @trimmed(@with_absentees_replaced(group))
@@ -128,7 +128,7 @@ fn Search.cost_of(self, people: [Name]) -> (Int, Int) {
 // Someone who was added for a later need may have made an earlier member unnecessary.
 fn Search.trimmed(self, take group: Group) -> Group {
   proved require suffices(self, group) and needs_its_absentees(self, group)
-  claim is_minimal(self, result)
+  claim is_suggestible(self, result)
 
   for index in reverse 0..group.size {
     // The group stays enough, and whoever was needed is still needed once others have gone.

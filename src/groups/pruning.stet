@@ -13,9 +13,9 @@ fn Search.has_lost_a_use(self, member: Name, open: OpenPools) -> Bool {
   false
 }
 
-// Whether each need either has no use for this member, who's kept, or is sure to be met without
-// them.
-fn Search.is_spare(self, member: Name, bounds: Bounds, open: OpenPools) -> Bool {
+// Whether every need is sure to be met without this member, who's kept. That's so if none of its
+// open pools has a use for them, or if the cores replace them.
+fn Search.is_kept_in_vain(self, member: Name, bounds: Bounds, open: OpenPools) -> Bool {
   proved require bounds.kept.has(member) and are_open(self, bounds, open)
   claim if result {
     every other: Group { not is_sought(self, other, bounds) }
@@ -23,23 +23,30 @@ fn Search.is_spare(self, member: Name, bounds: Bounds, open: OpenPools) -> Bool 
 
   for index, need in @needs {
     has_use = open[index].any(at => need.pools[at].helpers.has(member))
-    proof no_use_can_spare(self, member, bounds, index, open[index])
-    if has_use and not @is_met_anyway(index, member, bounds, open) { return false }
+    proof no_use_no_reliance(self, member, bounds, index, open[index])
+    if has_use and not @is_replaced_by_cores(index, member, bounds, open) { return false }
   }
 
-  proof spare_member_no_group(self, member, bounds)
+  proof kept_in_vain_no_group(self, member, bounds)
   true
 }
 
-// Whether there's a need such that, whichever of its open pools is used, that pool's core and those
-// who are kept could do without the member for `need`.
-fn Search.is_met_anyway(self, index: Size, member: Name, bounds: Bounds, open: OpenPools) -> Bool {
+// Every group has those who are kept, and for each need it has the core of one open pool. This
+// looks for a need each of whose open pools brings people who'd take over from the member, for the
+// need at `index`.
+fn Search.is_replaced_by_cores(
+  self,
+  index: Size,
+  member: Name,
+  bounds: Bounds,
+  open: OpenPools,
+) -> Bool {
   proved require index < @needs.size and are_open(self, bounds, open)
-  claim if result { can_spare(self, @needs[index], member, bounds) }
+  claim if result { never_relies_on(self, @needs[index], member, bounds) }
 
   for other, need in @needs {
-    if open[other].all(at => @can_do_without(member, index, bounds.kept, need.pools[at].core)) {
-      proof cores_can_spare(self, @needs[index], member, bounds, other, open[other])
+    if open[other].all(at => @others_take_over(index, member, bounds.kept, need.pools[at].core)) {
+      proof cores_end_reliance(self, @needs[index], member, bounds, other, open[other])
       return true
     }
   }
@@ -47,11 +54,11 @@ fn Search.is_met_anyway(self, index: Size, member: Name, bounds: Bounds, open: O
   false
 }
 
-// Whether the rest of these people would meet the need, with the help of those who are in if the
-// member is away.
-fn Search.can_do_without(self, member: Name, index: Size, kept: [Name], core: [Name]) -> Bool {
+// Whether the rest of these people would meet the need at `index`, with the help of those who are
+// in if the member is away.
+fn Search.others_take_over(self, index: Size, member: Name, kept: [Name], core: [Name]) -> Bool {
   proved require index < @needs.size
-  claim if result { is_spare_among(self, @needs[index], member, kept + core) }
+  claim if result { is_met_without(self, @needs[index], kept + core, member) }
 
   people = kept + core
   var others = people.filter(name => name != member)
@@ -75,19 +82,12 @@ spec fn all_left(search: Search, group: [Name], member: Name) -> [Name] {
 }
 
 spec fn is_met_without(search: Search, need: Need, group: [Name], member: Name) -> Bool {
+  opaque
   is_met(search, need, all_left(search, group, member))
 }
 
-// Any group that has these people could do without the member for this need.
-spec fn is_spare_among(search: Search, need: Need, member: Name, people: [Name]) -> Bool {
-  opaque
-  every group: Group {
-    if is_within(people, group) { is_met_without(search, need, group, member) }
-  }
-}
-
-// Every group within bounds could do without the member for this need.
-spec fn can_spare(search: Search, need: Need, member: Name, bounds: Bounds) -> Bool {
+// Every group within the bounds would meet this need without the member.
+spec fn never_relies_on(search: Search, need: Need, member: Name, bounds: Bounds) -> Bool {
   opaque
   every group: Group {
     if is_in_bounds(search, group, bounds) { is_met_without(search, need, group, member) }

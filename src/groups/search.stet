@@ -80,7 +80,9 @@ spec fn is_needed(search: Search, group: [Name], member: Name) -> Bool {
   not suffices(search, all_but(group, member))
 }
 
-spec fn is_minimal(search: Search, group: [Name]) -> Bool {
+// The group is enough, it needs each of its members, and nobody who's in could replace one who's
+// away.
+spec fn is_suggestible(search: Search, group: [Name]) -> Bool {
   opaque
   suffices(search, group)
     and needs_its_absentees(search, group)

@@ -60,7 +60,7 @@ proof fn needed_among_fewer(search: Search, fewer: [Name], more: [Name]) {
 }
 
 proof fn no_smaller_part_suffices(search: Search, part: [Name], group: [Name]) {
-  claim if is_minimal(search, group) and is_within(part, group) and suffices(search, part) {
+  claim if is_suggestible(search, group) and is_within(part, group) and suffices(search, part) {
     is_within(group, part)
   }
 
@@ -106,8 +106,8 @@ proof fn absentees_still_needed(search: Search, fewer: [Name], more: [Name]) {
 
 // A group that has all who are away in one that's enough can't need anyone else who's away.
 proof fn no_other_absentee(search: Search, group: Group, other: [Name]) {
-  claim if is_minimal(search, group)
-      and is_minimal(search, other)
+  claim if is_suggestible(search, group)
+      and is_suggestible(search, other)
       and adds_nobody_away(search, other, group) {
     adds_nobody_away(search, group, other)
   }
@@ -135,21 +135,23 @@ proof fn met_by_others_left(
 ) {
   require every name in others { is_left(search, people, member, name) }
   require is_met(search, need, others)
-  claim is_spare_among(search, need, member, people)
+  claim is_met_without(search, need, people, member)
 
-  prove every group: Group {
-    if is_within(people, group) { is_met_without(search, need, group, member) }
-  } by {
-    left = all_left(search, group, member)
-    more_signers_meet_it(search.case, need.rule, search.signed, others, left, search.today)
-  }
+  left = all_left(search, people, member)
+  more_signers_meet_it(search.case, need.rule, search.signed, others, left, search.today)
 }
 
-proof fn no_use_can_spare(search: Search, member: Name, bounds: Bounds, index: Size, open: [Size]) {
+proof fn no_use_no_reliance(
+  search: Search,
+  member: Name,
+  bounds: Bounds,
+  index: Size,
+  open: [Size],
+) {
   require index < search.needs.size, lists_open_pools(search, bounds, index, open)
   require is_stocked(search.case, search.signed, search.today, search.needs[index])
   claim if not (any at in open { search.needs[index].pools[at].helpers.has(member) }) {
-    can_spare(search, search.needs[index], member, bounds)
+    never_relies_on(search, search.needs[index], member, bounds)
   }
 
   need = search.needs[index]
@@ -170,7 +172,7 @@ proof fn no_use_can_spare(search: Search, member: Name, bounds: Bounds, index: S
   }
 }
 
-proof fn cores_can_spare(
+proof fn cores_end_reliance(
   search: Search,
   need: Need,
   member: Name,
@@ -181,10 +183,10 @@ proof fn cores_can_spare(
   require index < search.needs.size, lists_open_pools(search, bounds, index, open)
   require is_stocked(search.case, search.signed, search.today, search.needs[index])
   require every at in open {
-    is_spare_among(search, need, member, bounds.kept + search.needs[index].pools[at].core)
+    is_met_without(search, need, bounds.kept + search.needs[index].pools[at].core, member)
   }
 
-  claim can_spare(search, need, member, bounds)
+  claim never_relies_on(search, need, member, bounds)
 
   pools = search.needs[index].pools
   prove every group: Group {
@@ -192,7 +194,9 @@ proof fn cores_can_spare(
   } by {
     if open.first_where(at => serves(pools[at], group)) is some(at) {
       core_is_within(pools[at], group)
-      prove is_within(bounds.kept + pools[at].core, group)
+      people = bounds.kept + pools[at].core
+      prove is_within(people, group)
+      met_by_others_left(search, need, member, group, all_left(search, people, member))
     }
   }
 }
@@ -202,14 +206,14 @@ proof fn core_is_within(pool: Pool, group: [Name]) {
   claim is_within(pool.core, group)
 }
 
-// A group that keeps a spare member would be enough without them.
-proof fn spare_member_no_group(search: Search, member: Name, bounds: Bounds) {
+// A group doesn't need a member whom none of the needs relies on.
+proof fn kept_in_vain_no_group(search: Search, member: Name, bounds: Bounds) {
   require bounds.kept.has(member)
-  require every need in search.needs { can_spare(search, need, member, bounds) }
+  require every need in search.needs { never_relies_on(search, need, member, bounds) }
   claim every group: Group { not is_sought(search, group, bounds) }
 
   prove every group: Group {
-    if is_in_bounds(search, group, bounds) { not is_minimal(search, group) }
+    if is_in_bounds(search, group, bounds) { not is_suggestible(search, group) }
   } by {
     left = all_left(search, group, member)
     prove suffices(search, left)
@@ -226,16 +230,16 @@ proof fn only_helpers_serve(pool: Pool, group: [Name], member: Name) {
   claim if serves(pool, group) { serves(pool, all_but(group, member)) }
 }
 
-proof fn minimal_groups_stand_for_all(search: Search) {
+proof fn suggestible_groups_stand_for_all(search: Search) {
   claim every group: Group {
     if suffices(search, group) and needs_its_absentees(search, group) {
-      has_minimal_part(search, group)
+      has_suggestible_part(search, group)
     }
   }
 
   prove every group: Group {
     if suffices(search, group) and needs_its_absentees(search, group) {
-      has_minimal_part(search, group)
+      has_suggestible_part(search, group)
     }
   } by {
     trim(search, group)
@@ -245,7 +249,7 @@ proof fn minimal_groups_stand_for_all(search: Search) {
 // Drops members who aren't needed, one at a time.
 proof fn trim(search: Search, group: Group) {
   require suffices(search, group), needs_its_absentees(search, group), group.size <= 1 << 48
-  claim has_minimal_part(search, group)
+  claim has_suggestible_part(search, group)
   decreases group.size
 
   if group.first_where(member => not is_needed(search, group, member)) is some(member) {
@@ -254,15 +258,15 @@ proof fn trim(search: Search, group: Group) {
   }
 }
 
-spec fn has_minimal_part(search: Search, group: [Name]) -> Bool {
-  any part: Group { is_minimal(search, part) and is_within(part, group) }
+spec fn has_suggestible_part(search: Search, group: [Name]) -> Bool {
+  any part: Group { is_suggestible(search, part) and is_within(part, group) }
 }
 
-proof fn minimal_groups_are_all_it_takes(search: Search, groups: [Group], people: [Name]) {
+proof fn suggestible_groups_are_all_it_takes(search: Search, groups: [Group], people: [Name]) {
   require every part: Group {
-    if is_minimal(search, part) { includes_one_of(part, groups) }
+    if is_suggestible(search, part) { includes_one_of(part, groups) }
   }
 
-  require has_minimal_part(search, people)
+  require has_suggestible_part(search, people)
   claim includes_one_of(people, groups)
 }
