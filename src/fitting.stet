@@ -112,7 +112,8 @@ fn promising(needed: [Int], candidates: [Signature], separate_departments: Bool)
   proved require needed.any(count => count != 0)
   claim if result is none { not can_fill(needed, candidates, separate_departments) }
 
-  // A fault in the flow can only slow the search down.
+  // A fault in the flow could cost time, or change which fit is found, but can't make the answer
+  // wrong.
   match routing.outlook(needed, candidates, separate_departments) {
     :promising(picks) => picks
     :short(shortage) if shortage.is_real(needed, candidates, separate_departments) => none

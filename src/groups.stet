@@ -6,6 +6,9 @@
 // `suggest` takes a branch, lists its group, and splits it into narrower ones, until it has enough
 // groups or there are no branches left.
 //
+// A whole list is the same however the search goes. One that's cut short has the groups that came
+// up first, so almost any change to the search, even one for speed, can change what it shows.
+//
 // The parts are in groups/, and each ends with the spec functions that describe it:
 // - search holds what stays the same, and says which groups are sought.
 // - pools gathers the needs and their pools.

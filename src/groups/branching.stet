@@ -19,11 +19,12 @@ data Bounds {
 // For the indexes of some needs, the index of the one pool that's to meet each.
 type Pins = Map<Int, Size>
 
-// The most joint ways of one rule that are searched together. It only affects speed.
+// The most joint ways of one rule that are searched together. It's for speed, but it also
+// changes which groups a cut list shows.
 const max_mixed_ways = 3
 
 // Splitting a new group's branch at once may turn up a smaller group. One that costs more than this
-// waits its turn, and the list may fill without it.
+// waits its turn, and the list may fill without it. So this too changes what a cut list shows.
 const max_eager_cost = 20
 
 fn Search.may_ask(self, name: Name, bounds: Bounds) -> Bool {

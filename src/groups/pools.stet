@@ -12,7 +12,8 @@ data Pool {
   core: List<Name>,           // helpers without whom its places can't be filled
 }
 
-// The most people who are tried for a pool's core. It only affects speed.
+// The most people who are tried for a pool's core, since each takes a fit. A larger core prunes
+// more branches, so this also changes which groups a cut list shows.
 const max_suspects = 25
 
 fn Pool.new(case: Case, rule: Rule, way: Way, signed: [Approval], everyone: [Approval]) -> Pool {

@@ -2,7 +2,9 @@
 // try every mix of members from teams that are ruled out.
 part of groups
 
-// Whether the member could have helped with a pool that's no longer open. It only affects speed.
+// Whether the member could have helped with a pool that's no longer open. Only such a member
+// is put to the slower test below. That leaves some branches unpruned, and a cut list may show
+// their groups.
 fn Search.has_lost_a_use(self, member: Name, open: OpenPools) -> Bool {
   for index, need in @needs {
     for at, pool in need.pools {

@@ -1,5 +1,7 @@
-// Lemmas about what a group's approvals add to those that there are.
+// The lemmas behind the search for groups. Each section says what its lemmas show.
 part of groups
+
+// **Signing.** A group's approvals only add to those that there are, so more signers never hurt.
 
 proof fn given_after_signing(signature: Signature, signed: [Approval], group: [Name], today: Date) {
   claim is_given(signature, after_signing(signed, group, today))
@@ -38,35 +40,15 @@ proof fn more_signers_suffice(search: Search, fewer: [Name], more: [Name]) {
   }
 }
 
+// **Pools.** A need is met just when one of its pools can be filled, and that takes the pool's
+// core and only its helpers.
+
 proof fn order_is_ignored(case: Case, signed: [Approval], today: Date, before: Need, after: Need) {
   require is_stocked(case, signed, today, before),
     after.rule == before.rule,
     after.pools.size == before.pools.size
   require every index, pool in after.pools { is_reordered(before.pools[index], pool) }
   claim is_stocked(case, signed, today, after)
-}
-
-proof fn needed_among_fewer(search: Search, fewer: [Name], more: [Name]) {
-  require is_within(fewer, more)
-  claim every member in fewer {
-    if is_needed(search, more, member) { is_needed(search, fewer, member) }
-  }
-
-  prove every member in fewer {
-    if is_needed(search, more, member) { is_needed(search, fewer, member) }
-  } by {
-    more_signers_suffice(search, all_but(fewer, member), all_but(more, member))
-  }
-}
-
-proof fn no_smaller_part_suffices(search: Search, part: [Name], group: [Name]) {
-  claim if is_suggestible(search, group) and is_within(part, group) and suffices(search, part) {
-    is_within(group, part)
-  }
-
-  if is_within(part, group) and group.first_where(name => not part.has(name)) is some(member) {
-    more_signers_suffice(search, part, all_but(group, member))
-  }
 }
 
 proof fn met_by_a_pool(search: Search, need: Need, group: [Name]) {
@@ -84,6 +66,18 @@ proof fn met_by_a_pool(search: Search, need: Need, group: [Name]) {
   }
 }
 
+proof fn core_is_within(pool: Pool, group: [Name]) {
+  require has_true_core(pool), serves(pool, group)
+  claim is_within(pool.core, group)
+}
+
+proof fn only_helpers_serve(pool: Pool, group: [Name], member: Name) {
+  require every signature in pool.possible { signature.signer != member }
+  claim if serves(pool, group) { serves(pool, all_but(group, member)) }
+}
+
+// **Branching.** The first bounds leave out no group, and narrower ones lose none that's sought.
+
 proof fn no_pins_no_limit(search: Search, group: [Name], pins: Pins) {
   require every need in search.needs { is_stocked(search.case, search.signed, search.today, need) }
 
@@ -99,11 +93,6 @@ proof fn no_pins_no_limit(search: Search, group: [Name], pins: Pins) {
   }
 }
 
-proof fn absentees_still_needed(search: Search, fewer: [Name], more: [Name]) {
-  require is_within(fewer, more)
-  claim if needs_its_absentees(search, more) { needs_its_absentees(search, fewer) }
-}
-
 // A group that has all who are away in one that's enough can't need anyone else who's away.
 proof fn no_other_absentee(search: Search, group: Group, other: [Name]) {
   claim if is_suggestible(search, group)
@@ -112,6 +101,8 @@ proof fn no_other_absentee(search: Search, group: Group, other: [Name]) {
     adds_nobody_away(search, group, other)
   }
 }
+
+// **Pruning.** A branch that keeps someone in vain has no group that's sought.
 
 proof fn serves_an_open_pool(
   search: Search,
@@ -201,11 +192,6 @@ proof fn cores_end_reliance(
   }
 }
 
-proof fn core_is_within(pool: Pool, group: [Name]) {
-  require has_true_core(pool), serves(pool, group)
-  claim is_within(pool.core, group)
-}
-
 // A group doesn't need a member whom none of the needs relies on.
 proof fn kept_in_vain_no_group(search: Search, member: Name, bounds: Bounds) {
   require bounds.kept.has(member)
@@ -225,9 +211,35 @@ proof fn kept_in_vain_no_group(search: Search, member: Name, bounds: Bounds) {
   }
 }
 
-proof fn only_helpers_serve(pool: Pool, group: [Name], member: Name) {
-  require every signature in pool.possible { signature.signer != member }
-  claim if serves(pool, group) { serves(pool, all_but(group, member)) }
+// **Trimming.** Whoever is needed stays needed as others are dropped. So any group that's enough,
+// and needs its absentees, has a part that may be suggested.
+
+proof fn needed_among_fewer(search: Search, fewer: [Name], more: [Name]) {
+  require is_within(fewer, more)
+  claim every member in fewer {
+    if is_needed(search, more, member) { is_needed(search, fewer, member) }
+  }
+
+  prove every member in fewer {
+    if is_needed(search, more, member) { is_needed(search, fewer, member) }
+  } by {
+    more_signers_suffice(search, all_but(fewer, member), all_but(more, member))
+  }
+}
+
+proof fn absentees_still_needed(search: Search, fewer: [Name], more: [Name]) {
+  require is_within(fewer, more)
+  claim if needs_its_absentees(search, more) { needs_its_absentees(search, fewer) }
+}
+
+proof fn no_smaller_part_suffices(search: Search, part: [Name], group: [Name]) {
+  claim if is_suggestible(search, group) and is_within(part, group) and suffices(search, part) {
+    is_within(group, part)
+  }
+
+  if is_within(part, group) and group.first_where(name => not part.has(name)) is some(member) {
+    more_signers_suffice(search, part, all_but(group, member))
+  }
 }
 
 proof fn suggestible_groups_stand_for_all(search: Search) {
