@@ -2,14 +2,10 @@ import random
 import sim
 import ./names { Name }
 import ./policy { Headcount, Place }
-import ./samples { january }
+import ./samples { signature }
 
 fn way_of(counts: [Headcount], separate_departments: Bool = false) -> Way {
   Way { all_of: counts.map(count => Place { role: "any", count }), separate_departments }
-}
-
-fn signature(place: Size, signer: Name, holder: Name, department: Name = "sales") -> Signature {
-  Signature { place, signer, day: january(1), holder, department }
 }
 
 test "someone who suits two places goes where they're needed" {

@@ -1,11 +1,15 @@
 // Steers the search for a fit, which would otherwise try every combination before it gave up.
 //
-// It sends one unit of flow for each person who's needed, from a place through a holder, a signer
-// and, if those have to differ, a department. Each of those carries one unit at most. Every fit is
-// such a flow, so if too little gets through, there's no fit. The reverse isn't true. A flow may
-// use one person both as a signer and as someone else's holder. And a unit may start as one
-// candidate and end as another, as when a director's place leads to a department and on to its
-// manager.
+// A flow sends one unit for each person who's needed, from a place through a candidate's *gates*:
+// its holder, its signer and, if those have to differ, its department. Each gate lets one unit
+// through. Every fit is such a flow, so if too little gets through, there's no fit.
+//
+// The reverse isn't true, for two reasons. A flow may use one person both as a signer and as
+// someone else's holder. And a unit may enter a gate as one candidate and leave it as another, so
+// that a place borrows people who only suit a different one. Either gives picks that may clash.
+//
+// No one flow avoids both, so `outlook` takes up to four steps, cheapest first. The comment on each
+// says which tables need it, and routing.tests has a small example of each.
 import graph { Network }
 import ./authority { Signature }
 import ./shortage { Bottleneck, Shortage }
@@ -16,66 +20,46 @@ pub type Outlook = promising(List<Size>) | short(Shortage)
 
 type Gate = department | holder | signer
 
-// The orders in which a unit can pass the gates. Each sees shortages that the others miss.
-const by_holder: List<Gate> = [:holder, :signer]
+// The orders in which a unit can pass the gates. A place can't borrow at the first gate, so each
+// order sees shortages that the others miss.
 const by_department: List<Gate> = [:department, :holder, :signer]
 const by_signer: List<Gate> = [:signer, :holder, :department]
+const by_holder: List<Gate> = [:holder, :signer]
 
-// The most places that are tried apart from the rest. It only affects speed.
+// The most places that are tried apart from the rest. It only affects speed, since a part can only
+// show sooner that there's no fit.
 const max_part_size = 3
 
-// A gate is two nodes, with one edge between them that limits it to one unit. The last gate's
-// second node is the sink.
-type Node = source | sink | place(Int) | into(Gate, Str) | out_of(Gate, Str)
-
-type Builder {
-  nodes: Map<Node, Size> = Map(),
-  edges: Map<(Int, Int), Size> = Map(),
-  capacities: List<u32> = [],
-  costs: List<u32> = [],
-  routes: List<Size> = [],  // for each candidate in turn, the edge that leads it to each gate
-}
-
-// Tries one flow after another, until one finds a fit or a shortage. Each goes the way of earlier
-// candidates where it can.
+// Stops at the first step that finds a fit or a shortage. If none does, it returns the picks of the
+// first flow, and leaves their clash to the search.
 pub fn outlook(needed: [Int], candidates: [Signature], separate_departments: Bool) -> Outlook {
-  var signers = List.filled(needed.size, Set<Str>())
-  for candidate in candidates { signers[candidate.place].add(candidate.signer) }
+  signers = signers_by_place(needed.size, candidates)
   if too_few_signers(needed, signers) is some(shortage) { return :short(shortage) }
 
-  // At first a stand-in only gives way to an earlier candidate, since those are favored.
   substitutes = substitutes_in_person(candidates, separate_departments)
-  indexes: List<Size> = List.filled_by(candidates.size, index => index)
-  favored = indexes.filter(index => substitutes[index] is not some(other) or other > index)
-  usual = if separate_departments { by_department } else { by_holder }
-  first = flow(needed, candidates, favored, usual)
+  first = first_flow(needed, candidates, substitutes, separate_departments)
   if first.is_final(candidates, separate_departments) { return first }
 
-  fewer = indexes.filter(index => substitutes[index] is none)
-  orders = if separate_departments {
-    [by_signer, by_department, by_holder][..]
-  } else {
-    [usual][..]
-  }
-
-  for gates in orders {
-    next = flow(needed, candidates, fewer, gates)
-    if next.is_final(candidates, separate_departments) { return next }
-  }
+  essential = indexes_of(candidates).filter(index => substitutes[index] is none)
+  if other_flows(needed, candidates, essential, separate_departments) is some(next) { return next }
 
   if not separate_departments { return first }
-
-  // A place can't borrow the people of one that's left out.
-  for places in parts_of(needed, signers.map(names => names.size)) {
-    part = List.filled_by(needed.size, place => if places.has(place) { needed[place] } else { 0 })
-    next = flow(part, candidates, fewer.filter(index => places.has(candidates[index].place)), usual)
-    if next is :short(_) { return next }
-  }
-
-  first
+  :short(shortage_in_a_part(needed, candidates, essential, signers) else return first)
 }
 
-// Counts the signers of each place, and of all together, which is much quicker than a flow.
+fn signers_by_place(place_count: Size, candidates: [Signature]) -> List<Set<Str>> {
+  var signers = List.filled(place_count, Set<Str>())
+  for candidate in candidates { signers[candidate.place].add(candidate.signer) }
+  signers
+}
+
+fn indexes_of(candidates: [Signature]) -> List<Size> {
+  List.filled_by(candidates.size, index => index)
+}
+
+// Step 1 counts the signers of each place, and of all together. It's for large votes, where most of
+// the fits that are tried are a signer short, and a flow over all the proxies is much slower. It
+// also keeps a count that's too large for an edge from reaching a flow.
 fn too_few_signers(needed: [Int], signers: [Set<Str>]) -> Shortage? {
   for place, count in needed {
     if count > signers[place].size { return shortage_of([place], signers[place]) }
@@ -95,6 +79,65 @@ fn shortage_of(places: [Int], signers: Set<Str>) -> Shortage {
   Shortage { places: Set.of(places), bottlenecks }
 }
 
+// Step 2 is all that most tables need. Earlier candidates are favored, so a stand-in's signature is
+// only left out if its substitute comes before it.
+fn first_flow(
+  needed: [Int],
+  candidates: [Signature],
+  substitutes: [Size?],
+  separate_departments: Bool,
+) -> Outlook {
+  favored =
+    indexes_of(candidates).filter(index => substitutes[index] is not some(other) or other > index)
+  flow(needed, candidates, favored, if separate_departments { by_department } else { by_holder })
+}
+
+// Step 3 uses only the `essential` candidates, which have no substitute. It's for proxies and
+// chains of stand-ins, where the first flow uses someone both in person and through their stand-in.
+//
+// Where departments have to differ, it's also for duty rotas, in which a few directors cover for
+// the rest. There the first flow leads a director's place to a department and on to its manager.
+// `by_signer` avoids that unless those on duty are managers too, and `by_holder` does even then.
+//
+// Returns the first outlook that's final, if any is.
+fn other_flows(
+  needed: [Int],
+  candidates: [Signature],
+  essential: [Size],
+  separate_departments: Bool,
+) -> Outlook? {
+  orders = if separate_departments {
+    [by_signer, by_department, by_holder][..]
+  } else {
+    [by_holder][..]
+  }
+
+  for gates in orders {
+    next = flow(needed, candidates, essential, gates)
+    if next.is_final(candidates, separate_departments) { return next }
+  }
+
+  none
+}
+
+// Step 4 tries some places without the rest, whose people they then can't borrow. It's for rotas
+// that get past every order: some on duty cover too many departments, others cover the same one,
+// and they or their colleagues suit another place too.
+fn shortage_in_a_part(
+  needed: [Int],
+  candidates: [Signature],
+  essential: [Size],
+  signers: [Set<Str>],
+) -> Shortage? {
+  for places in parts_of(needed, signers.map(names => names.size)) {
+    part = List.filled_by(needed.size, place => if places.has(place) { needed[place] } else { 0 })
+    indexes = essential.filter(index => places.has(candidates[index].place))
+    if flow(part, candidates, indexes, by_department) is :short(shortage) { return shortage }
+  }
+
+  none
+}
+
 // Returns the sets of open places that are likeliest to be short, though never all of them: each
 // that needs several people, and then the two with the fewest signers, the three and so on.
 fn parts_of(needed: [Int], signer_counts: [Size]) -> List<List<Int>> {
@@ -109,7 +152,9 @@ fn parts_of(needed: [Int], signer_counts: [Size]) -> List<List<Int>> {
   parts
 }
 
-// Whether it's a shortage, or has no picks that clash.
+// Whether it's a shortage, or has no picks that clash. `find_clash` in fitting.stet is the proved
+// test that decides. It compares every pair, and doing that here too would make a large vote up to
+// twice as slow, so this uses sets.
 fn Outlook.is_final(self, candidates: [Signature], separate_departments: Bool) -> Bool {
   :promising(picks) = self else return true
   var people = Set<Str>(), departments = Set<Str>()
@@ -144,7 +189,19 @@ fn seat_of(signature: Signature, person: Str, separate_departments: Bool) -> (Si
   (signature.place, person, if separate_departments { signature.department } else { none })
 }
 
-// Only the candidates at these indexes are used.
+// A gate is two nodes, with one edge between them that limits it to one unit. The last gate's
+// second node is the sink.
+type Node = source | sink | place(Int) | into(Gate, Str) | out_of(Gate, Str)
+
+type Builder {
+  nodes: Map<Node, Size> = Map(),
+  edges: Map<(Int, Int), Size> = Map(),
+  capacities: List<u32> = [],
+  costs: List<u32> = [],
+  routes: List<Size> = [],  // for each candidate in turn, the edge that leads it to each gate
+}
+
+// Only the candidates at these indexes are used, and earlier ones are favored.
 fn flow(needed: [Int], candidates: [Signature], indexes: [Size], gates: [Gate]) -> Outlook {
   var builder = Builder {}
   source = builder.node(:source)

@@ -1,5 +1,6 @@
 // Short ways to write the records that tests need.
 import time { Date }
+import ./authority { Signature }
 import ./company { Company, Records }
 import ./contract { Amendment, Approval, Contract }
 import ./names { Name }
@@ -50,6 +51,10 @@ pub fn amendment(day: Int, price: Money, requester: Name = "rae") -> Amendment {
 pub fn one(role: Name, from: Scope = :anywhere) -> Way { Way { all_of: [Place { role, from }] } }
 
 pub fn rule(name: Name, any_of: Ways) -> Rule { Rule { name, any_of } }
+
+pub fn signature(place: Size, signer: Name, holder: Name, department: Name = "sales") -> Signature {
+  Signature { place, signer, day: january(1), holder, department }
+}
 
 // A company of these people and Rae, who holds no role and reports to nobody unless she's listed.
 pub fn company_of(people: [(Name, Person)], rules: List<Rule> = []) -> Company {
