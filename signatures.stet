@@ -14,6 +14,7 @@ import ./src/groups
 import ./src/history { has_too_large_version }
 import ./src/judging
 import ./src/names
+import ./src/objections
 import ./src/policy
 import ./src/pricing
 import ./src/staff
@@ -59,8 +60,8 @@ pub type Signature = authority.Signature
 pub type Suggestions = groups.Suggestions
 pub type Group = groups.Group
 pub type Limit = groups.Limit
-pub type Uncounted = approval.Uncounted
-pub type Reason = approval.Reason
+pub type Uncounted = objections.Uncounted
+pub type Reason = objections.Reason
 
 // Why records or a contract were refused.
 pub type Problem = company.Problem

@@ -1,14 +1,15 @@
-// The library's entry point: decides whether a contract has enough signatures.
+// Puts a whole decision together, and claims all that a user can rely on in it.
 part lemmas/approval
 
 import time { Date }
-import ./authority { Case, Signature, is_entitled, is_given }
+import ./authority { Case, Signature, is_entitled }
 import ./company { Company, lists_all_of }
 import ./contract { Approval, Contract, costs_on, has_requested, is_in_order }
 import ./groups { Group, Limit, Suggestions, includes_one_of, is_within }
 import ./history { Change, History, has_too_large_version, lists_changes, stands }
 import ./judging { Finding, applicable, are_enough, can_meet, meets }
 import ./names { Name }
+import ./objections { Uncounted, could_serve, lists_objections, objection }
 import ./policy { Rule }
 import ./pricing { Percent, Value, is_value_of }
 import ./staff { Staff, differ_only_in_away, is_away }
@@ -24,17 +25,6 @@ pub data Decision {
 }
 
 pub type Verdict = authorized | incomplete(Suggestions)
-
-// An approval that couldn't fill any place, whoever else signed.
-pub data Uncounted { approval: Approval, reason: Reason }
-
-// An approval gets the first of these that fits.
-pub type Reason =
-  | requester
-  | amendment_requester
-  | dated_later
-  | no_authority                    // even if earlier approvals always stood
-  | signed_before_amendment(Value)  // with the value that was signed
 
 // Decides on the version of the contract that's in force `today`. It fails if the contract names
 // something that the company doesn't list, its amendments' days don't increase, or the value of any
@@ -200,7 +190,7 @@ pub fn decide(
   findings = judging.judge(case, company.rules, signed)
   prove has_requested(contract, today, contract.requester)
   proof standing_is_unstretched(contract, today, value)
-  uncounted = list_uncounted(case, findings)
+  uncounted = objections.list_uncounted(case, findings)
 
   if judging.is_authorized(findings) {
     return Decision { verdict: :authorized, value, changes, findings, uncounted }
@@ -294,77 +284,6 @@ spec fn needs_all_who_are_away(case: Case, rules: [Rule], group: [Name], today: 
           and (every name in others { group.has(name) or not is_away(case.staff, name, today) }) {
         not completes(case, rules, others, today)
       }
-    }
-  }
-}
-
-fn list_uncounted(case: Case, findings: [Finding]) -> List<Uncounted> {
-  claim lists_objections(case, findings.map(finding => finding.rule), result)
-
-  case.history.contract.approvals.filter_map(approval => {
-    Uncounted { approval, reason: try why_uncounted(case, findings, approval) }
-  })
-}
-
-fn why_uncounted(case: Case, findings: [Finding], approval: Approval) -> Reason? {
-  claim result == objection(case, findings.map(finding => finding.rule), approval)
-
-  if approval.signer == case.history.contract.requester { return :requester }
-  if case.history.is_barred(approval.signer) { return :amendment_requester }
-  if approval.day > case.history.today { return :dated_later }
-
-  var has_authority = false
-  for finding in findings {
-    if not has_place_for(case, finding.rule, approval) { continue }
-    if case.history.lets_stand(finding.rule, approval.day) { return none }
-    has_authority = true
-  }
-
-  if not has_authority { return :no_authority }
-  :signed_before_amendment(case.history.value_at(approval.day))
-}
-
-fn has_place_for(case: Case, rule: Rule, approval: Approval) -> Bool {
-  claim result == could_serve(case, rule, approval)
-
-  for way in rule.any_of {
-    if not case.possible_signatures(way, [approval]).is_empty() { return true }
-  }
-
-  false
-}
-
-spec fn lists_objections(case: Case, rules: [Rule], listed: [Uncounted]) -> Bool {
-  opaque
-  listed.map(item => item.approval) == case.history.contract.approvals.filter(
-    approval => objection(case, rules, approval) is not none
-  ) and every item in listed { objection(case, rules, item.approval) == item.reason }
-}
-
-spec fn objection(case: Case, rules: [Rule], approval: Approval) -> Reason? {
-  opaque
-  History { contract, today, .. } = case.history
-  if approval.signer == contract.requester { return :requester }
-  if has_requested(contract, today, approval.signer) { return :amendment_requester }
-  if approval.day > today { return :dated_later }
-  if not (any rule in rules { could_serve(case, rule, approval) }) { return :no_authority }
-  has_use = any rule in rules {
-    could_serve(case, rule, approval) and stands(contract, today, rule, approval.day)
-  }
-
-  if has_use {
-    none
-  } else {
-    :signed_before_amendment(case.history.value_at(approval.day))
-  }
-}
-
-// The approval could fill a place of the rule, if earlier approvals always stood.
-spec fn could_serve(case: Case, rule: Rule, approval: Approval) -> Bool {
-  opaque
-  any way in rule.any_of {
-    any signature: Signature {
-      is_given(signature, [approval]) and is_entitled(case, way, signature)
     }
   }
 }

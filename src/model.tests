@@ -2,12 +2,13 @@
 // every place and every subset of people as a group, and calls none of the library's logic.
 import random { Rng }
 import time { Date }
-import ./approval { Decision, Reason, decide }
+import ./approval { Decision, decide }
 import ./authority { Signature }
 import ./contract { Amendment, Approval, Contract }
 import ./history { Change }
 import ./judging { Fit }
 import ./names { Name }
+import ./objections { Reason }
 import ./policy { Names, Place, Rule, Scope, Way }
 import ./pricing { Amount, Costs, Money, Percent, Renewals, Value }
 import ./samples { company_of, january, period, post, stand_in }

@@ -1,9 +1,10 @@
 // Words a decision for the contracts administrator.
-import ./approval { Decision, Reason }
+import ./approval { Decision }
 import ./authority { Signature }
 import ./groups { Suggestions }
 import ./history { Change }
 import ./judging { Finding }
+import ./objections { Reason }
 import ./policy { Place, Way }
 import ./pricing { Value }
 
