@@ -1,8 +1,10 @@
-// Short ways to write the records that tests need.
+// Short ways to write the records that tests need, and to ask for their groups.
 import time { Date }
+import ./approval { decide }
 import ./authority { Signature }
 import ./company { Company, Records }
 import ./contract { Amendment, Approval, Contract }
+import ./groups { Limit, Suggestions }
 import ./names { Name }
 import ./policy { Place, Rule, Scope, Way, Ways }
 import ./pricing { Costs, Money }
@@ -31,6 +33,12 @@ pub fn period(from: Int, until: Int) -> Period {
 
 pub fn person(name: Name, posts: List<Post>, stands_in_for: List<StandIn> = []) -> (Name, Person) {
   (name, Person { posts, stands_in_for })
+}
+
+pub fn send_away(edit people: [(Name, Person)], name: Str, away: Period) {
+  for edit entry in people {
+    if entry.0 == name { entry.1.away.push(away) }
+  }
 }
 
 // Rae's contract to buy goods for Sales. Each approval is a name and a day.
@@ -66,4 +74,15 @@ pub fn company_of(people: [(Name, Person)], rules: List<Rule> = []) -> Company {
     people: everyone,
     rules,
   })
+}
+
+pub fn suggested(
+  company: Company,
+  contract: Contract,
+  today: Int,
+  limit: Limit = 10,
+) -> Suggestions {
+  verdict = decide(company, contract, january(today), limit).verdict
+  :incomplete(suggestions) = verdict else panic("the contract is incomplete")
+  suggestions
 }
