@@ -432,18 +432,21 @@ test "the whole decision agrees with the model" (seed: u64) {
   _ = compare(random_world(edit rng), limit: 1 + rng.below(8))
 }
 
-test "it agrees on amended contracts" (seed: u64) {
+test "the decision agrees with the model on amended contracts" (seed: u64) {
   var rng = random.new(seed)
   _ = compare(random_amended_world(edit rng), limit: 1 + rng.below(8))
 }
 
-test "it agrees when people are away" (seed: u64) {
+test "the decision agrees with the model when people are away" (seed: u64) {
   var rng = random.new(seed)
   _ = compare(random_world_with_absences(edit rng), limit: 1 + rng.below(8))
 }
 
 // The search for groups takes such a rule's ways one at a time.
-test "it agrees when rules have many ways" (seed: u64, has_absences: Bool) {
+test "the decision agrees with the model when rules have many ways" (
+  seed: u64,
+  has_absences: Bool,
+) {
   var rng = random.new(seed)
   var world = if has_absences {
     random_world_with_absences(edit rng)
@@ -458,7 +461,7 @@ test "it agrees when rules have many ways" (seed: u64, has_absences: Bool) {
   _ = compare(world, limit: 1 + rng.below(30))
 }
 
-test "a fixed run of companies agrees too, and has every kind of outcome" {
+test "a fixed run of companies agrees with the model, and has every kind of outcome" {
   set_time_limit(120s)
 
   var rng = random.new(1)
@@ -473,7 +476,7 @@ test "a fixed run of companies agrees too, and has every kind of outcome" {
   }
 }
 
-test "so does a fixed run of amended contracts" {
+test "a fixed run of amended contracts agrees with the model, and has every kind of outcome" {
   set_time_limit(120s)
 
   var rng = random.new(2)
@@ -493,7 +496,7 @@ test "so does a fixed run of amended contracts" {
   })) > 50
 }
 
-test "so does a fixed run with people away, who are sometimes left out and sometimes needed" {
+test "a fixed run with people away agrees with the model, whether they're left out or needed" {
   set_time_limit(120s)
 
   var rng = random.new(3), shortened = 0, needed = 0
@@ -508,7 +511,7 @@ test "so does a fixed run with people away, who are sometimes left out and somet
   expect shortened > 100 and needed > 100
 }
 
-test "so does a fixed run with most people away, where some of them are needed and some aren't" {
+test "a fixed run with most people away agrees with the model, when only some are needed" {
   set_time_limit(120s)
 
   var rng = random.new(4), mixed = 0
