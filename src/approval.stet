@@ -12,7 +12,7 @@ import ./names { Name }
 import ./objections { Uncounted, could_serve, lists_objections, objection }
 import ./policy { Rule }
 import ./pricing { Percent, Value, is_value_of }
-import ./staff { Staff, differ_only_in_away, is_away }
+import ./staff { differ_only_in_away, is_away }
 
 pub const default_max_groups: Limit = 10
 

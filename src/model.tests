@@ -12,7 +12,7 @@ import ./objections { Reason }
 import ./policy { Names, Place, Rule, Scope, Way }
 import ./pricing { Amount, Costs, Money, Percent, Renewals, Value }
 import ./samples { company_of, january, period, post, stand_in }
-import ./staff { Period, Person, Post, StandIn }
+import ./staff { Period, Person, Post }
 
 data World { people: List<(Name, Person)>, rules: List<Rule>, contract: Contract, today: Date }
 
