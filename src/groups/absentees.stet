@@ -35,8 +35,6 @@ fn Search.completed_by_those_in(self, start: Group) -> Group? {
   bounds = Bounds { invited: start }
   var group = copy start
   for index, need in @needs {
-    invariant every met in @needs[..index] { is_met(self, met, group) }
-
     if not @meets(need, group) and @recruit(edit group, index, bounds) is none { return none }
   }
 

@@ -24,6 +24,7 @@ fn Search.propose(self, bounds: Bounds) -> Group? {
 
   var group = List<Name>(), open: OpenPools = []
   for index in 0..@needs.size {
+    // Recruiting for a later need never undoes an earlier one.
     invariant every met in @needs[..index] { is_met(self, met, group) }
     invariant open.size == index
       and every done, indexes in open { lists_open_pools(self, bounds, done, indexes) }

@@ -186,7 +186,6 @@ proof fn cores_end_reliance(
     if open.first_where(at => serves(pools[at], group)) is some(at) {
       core_is_within(pools[at], group)
       people = bounds.kept + pools[at].core
-      prove is_within(people, group)
       met_by_others_left(search, need, member, group, all_left(search, people, member))
     }
   }
