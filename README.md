@@ -145,7 +145,7 @@ The compiler **proves** these for every decision that the library returns:
 - Each suggested group would complete the approval by signing today, no smaller part of it would, and anyone in it who's away is needed. If anybody could complete the approval, a group is suggested, and a list that isn't cut short has every such group.
 - The approvals that are listed as not counted are just those that could fill no place, each with its reason. Who's away never changes those, the verdict or which rules are met.
 
-It also proves that a `Company` keeps the records that it was given, and exactly which contracts are refused. The report's first line is the verdict, and once the options are accepted, an exit code of 0 or 1 matches it.
+It also proves that a `Company` keeps the records that it was given, and that the library refuses a contract just for a name that isn't listed, amendments out of order or too large a value. The report's first line is the verdict, and once the options are accepted, an exit code of 0 or 1 matches it.
 
 The proofs start from the records once those have been read, and take their names and dates as true. They don't show that a call ends, how long it takes, or that it can't panic. The search for signers takes hints from code that isn't proved, but a bad hint can't make an answer wrong.
 
